@@ -1,0 +1,116 @@
+// Runs of consecutive values, which serve as bins, as the ranges asked about, and as answers.
+
+import ./scale { HasLeast }
+
+// The values from `start` up to but not including `end`, or from `start` on if there's no end.
+//
+// Every span is kept in this half-open form, since comparing edges then says exactly whether two
+// spans share a value. With other forms, that depends on whether any value lies between two edges.
+pub type Span<T: Ordered + Copy + Owned> {
+  internal start: T,
+  internal end: T?,
+  internal is_open_below: Bool = false,  // No low edge was given, so `start` is T's least value.
+} where start == start and (end is none or end is some(edge) and start <= edge)
+
+Span is Equal
+
+pub type EdgeError = reversed | not_a_number
+
+EdgeError is Shown {
+  fn text(self) -> LogLine {
+    match self {
+      :reversed => "a span's low edge is above its high edge"
+      :not_a_number => "NaN has no place in the order of values"
+    }
+  }
+}
+
+// The values from `low` up to but not including `high`. It's empty if they're equal.
+pub fn Span.until(low: T, high: T) -> Span<T> fails EdgeError {
+  claim succeeds == (low <= high)
+  claim if succeeds {
+    every value: T { result.has(value) == (low <= value < high) }
+  }
+
+  check_edges(low, high)
+  Span { start: low, end: high }
+}
+
+// `low` and all the values above it.
+pub fn Span.at_least(low: T) -> Span<T> fails EdgeError {
+  claim fails == is_nan(low)
+  claim if succeeds {
+    every value: T { result.has(value) == (low <= value) }
+  }
+
+  if is_nan(low) { fail :not_a_number }
+  Span { start: low, end: none }
+}
+
+// All the values below `high`.
+pub fn Span.below<T: HasLeast>(high: T) -> Span<T> fails EdgeError {
+  claim fails == is_nan(high)
+  claim if succeeds {
+    every value: T { result.has(value) == (value < high) }
+  }
+
+  Span { ..Span.until(T.least(), high), is_open_below: true }
+}
+
+fn check_edges<T: Ordered>(low: T, high: T) fails EdgeError {
+  if is_nan(low) or is_nan(high) { fail :not_a_number }
+  if high < low { fail :reversed }
+}
+
+// This also finds a NaN inside a tuple or a record.
+fn is_nan<T: Ordered>(value: T) -> Bool { value != value }
+
+// The span's first value, or none if it's open below.
+pub fn Span.low(self) -> T? {
+  if @is_open_below { none } else { @start }
+}
+
+// The first value past the span, or none if it's open above.
+pub fn Span.high(self) -> T? { @end }
+
+pub fn Span.has(self, value: T) -> Bool { @start <= value and @ends_after(value) }
+
+pub fn Span.is_empty(self) -> Bool {
+  claim result == every value: T { not @has(value) }
+
+  not @has(@start)
+}
+
+// Whether some value is in both spans.
+pub fn Span.overlaps(self, other: Span<T>) -> Bool {
+  claim result == any value: T { @has(value) and other.has(value) }
+
+  later_start = if @start < other.start { other.start } else { @start }
+  @has(later_start) and other.has(later_start)
+}
+
+// Whether all of this span's values are in `other`.
+pub fn Span.is_within(self, other: Span<T>) -> Bool {
+  claim result == every value: T {
+    if @has(value) { other.has(value) }
+  }
+
+  if other.end is some(end) and @has(end) { return false }
+  @is_empty() or other.has(@start)
+}
+
+internal fn Span.ends_after(self, value: T) -> Bool {
+  end = @end else return true
+  value < end
+}
+
+Span<T: Ordered + Copy + Owned + Shown> is Shown {
+  fn text(self) -> Text {
+    match (@low(), @high()) {
+      (some(low), some(high)) => "{low} to under {high}"
+      (some(low), none) => "{low} and over"
+      (none, some(high)) => "under {high}"
+      (none, none) => "any value"
+    }
+  }
+}

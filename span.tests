@@ -1,0 +1,35 @@
+test "a span has its low edge and not its high one" {
+  twenties = Span.until(20, 30)
+  expect [19, 20, 29, 30].filter(age => twenties.has(age)) == [20, 29]
+  expect twenties.low() == 20 and twenties.high() == 30
+}
+
+test "an open end reaches the end of the type" {
+  expect Span.below(18).has(Int.min_value()) and Span.below(18).low() is none
+  expect Span.at_least(65).has(Int.max_value()) and Span.at_least(65).high() is none
+  expect Span.below(0.0).has(-F64.infinity())
+}
+
+test "nothing lies below a type's least value" {
+  expect Span<Text>.below("").is_empty()
+  expect Span<Text>.below("m").is_within(Span<Text>.at_least(""))
+  expect Span.below(0).is_within(Span.at_least(Int.min_value()))
+}
+
+test "spans that only touch don't overlap" {
+  expect not Span.until(10, 20).overlaps(Span.until(20, 30))
+  expect Span.until(10, 21).overlaps(Span.until(20, 30))
+  expect not Span.until(10, 20).overlaps(Span.until(15, 15))
+}
+
+test "edges that are reversed or NaN are refused" {
+  expect Span.until(30, 20) fails :reversed
+  expect Span.until(F64.nan(), 1.0) fails :not_a_number
+  expect Span.below(F64.nan()) fails :not_a_number
+  expect Span.at_least(F64.nan()) fails :not_a_number
+  expect Span.until((1, 0.0), (2, F64.nan())) fails :not_a_number
+}
+
+expect "{Span.until(18, 25)}" == "18 to under 25"
+expect "{Span.below(18)}" == "under 18"
+expect "{Span.at_least(65)}" == "65 and over"
