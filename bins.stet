@@ -9,3 +9,109 @@ import ./span as spans
 pub type Span<T: Ordered + Copy + Owned> = spans.Span<T>
 pub type EdgeError = spans.EdgeError
 pub trait HasLeast = scale.HasLeast
+
+// A source's statement that `count` items lie somewhere in `span`.
+pub data Bin<T: Ordered + Copy + Owned> { span: Span<T>, count: Int }
+
+pub fn Bin.new(take span: Span<T>, count: Int) -> Bin<T> { Bin { span, count } }
+
+// The occupied bins of one or more sources, in the order of their edges. They may overlap.
+pub type Counts<T: Ordered + Copy + Owned> {
+  pub readonly bins: List<Bin<T>>,
+  pub readonly total: Int,
+}
+  claim @total == @bins.sum(bin => bin.count)
+  claim every bin in @bins { bin.count > 0 and not bin.span.is_empty() }
+  claim is_in_order(@bins)
+
+Counts is Equal
+
+// Why a list of bins was refused. `index` is a position in that list.
+pub type BinError = negative_count(index: Int) | items_in_empty_span(index: Int)
+
+BinError is Shown {
+  fn text(self) -> LogLine {
+    match self {
+      :negative_count(index) => "the bin at index {index} has a negative count"
+      :items_in_empty_span(index) => "the bin at index {index} has items, but no value fits in it"
+    }
+  }
+}
+
+pub data TooManyItems {}
+
+TooManyItems is Shown {
+  fn text(self) -> LogLine { "the total is too large for an Int" }
+}
+
+// Counts with no items, for a sum to start from.
+pub fn Counts.new() -> Counts<T> { Counts { bins: [], total: 0 } }
+
+// The bins may come in any order, overlap or leave gaps. Those with the same edges are added up.
+pub fn Counts.of(bins: [Bin<T>]) -> Counts<T> fails BinError | TooManyItems {
+  claim succeeds
+    == (bins.sum(bin => bin.count) <= Int.max_value()
+      and every bin in bins { bin.count == 0 or bin.count > 0 and not bin.span.is_empty() })
+  claim if succeeds { result.total == bins.sum(bin => bin.count) }
+  claim if succeeds {
+    every span: Span<T> { stated(result.bins, span) == stated(bins, span) }
+  }
+
+  for index, bin in bins {
+    if bin.count < 0 { fail BinError.negative_count(index) }
+    if bin.count > 0 and bin.span.is_empty() { fail BinError.items_in_empty_span(index) }
+  }
+
+  total = Int.of(bins.sum(bin => i128(bin.count))) else fail TooManyItems {}
+  Counts { bins: merged(bins.filter(bin => bin.count > 0)), total }
+}
+
+// The items of both, each still in the bin that its source gave.
+pub fn Counts.plus(self, other: Counts<T>) -> Counts<T> fails TooManyItems {
+  claim fails == (@total + other.total > Int.max_value())
+  claim if succeeds { result.total == @total + other.total }
+  claim if succeeds {
+    every span: Span<T> {
+      stated(result.bins, span) == stated(@bins, span) + stated(other.bins, span)
+    }
+  }
+
+  total = @total.checked_add(other.total) else fail TooManyItems {}
+  Counts { bins: merged(@bins + other.bins), total }
+}
+
+// Sorts occupied bins, and adds up those that have the same edges.
+fn merged<T: Ordered + Copy + Owned>(take bins: List<Bin<T>>) -> List<Bin<T>> {
+  proved require every bin in bins { bin.count > 0 and not bin.span.is_empty() }
+  claim every bin in result { bin.count > 0 and not bin.span.is_empty() }
+  claim is_in_order(result)
+  claim result.sum(bin => bin.count) == (old bins).sum(bin => bin.count)
+  claim every span: Span<T> { stated(result, span) == stated(old bins, span) }
+
+  bins.sort_with((a, b) => a.span.sorts_before(b.span))
+  var distinct_bins = List<Bin<T>>()
+  for at, bin in bins {
+    invariant every kept in distinct_bins { kept.count > 0 and not kept.span.is_empty() }
+    invariant is_in_order(distinct_bins)
+    invariant if distinct_bins.last() is some(last) { at > 0 and last.span == bins[at - 1].span }
+    invariant distinct_bins.sum(kept => kept.count) == bins[..at].sum(done => done.count)
+    invariant every span: Span<T> { stated(distinct_bins, span) == stated(bins[..at], span) }
+
+    if edit distinct_bins.last() is some(last) and last.span == bin.span {
+      last.count += bin.count
+    } else {
+      distinct_bins.push(bin)
+    }
+  }
+
+  distinct_bins
+}
+
+// How many items are in bins with exactly these edges.
+pub spec fn stated<T: Ordered + Copy + Owned>(bins: [Bin<T>], span: Span<T>) -> Int {
+  bins.sum(bin => if bin.span == span { bin.count } else { 0 })
+}
+
+spec fn is_in_order<T: Ordered + Copy + Owned>(bins: [Bin<T>]) -> Bool {
+  bins.strictly_sorted((a, b) => a.span.sorts_before(b.span))
+}

@@ -104,6 +104,17 @@ internal fn Span.ends_after(self, value: T) -> Bool {
   value < end
 }
 
+internal fn Span.ends_before_end_of(self, other: Span<T>) -> Bool {
+  @end is some(end) and other.ends_after(end)
+}
+
+// The order that bins are listed in. Only equal spans tie.
+internal fn Span.sorts_before(self, other: Span<T>) -> Bool {
+  if @start != other.start { return @start < other.start }
+  if @end != other.end { return @ends_before_end_of(other) }
+  @is_open_below and not other.is_open_below
+}
+
 Span<T: Ordered + Copy + Owned + Shown> is Shown {
   fn text(self) -> Text {
     match (@low(), @high()) {

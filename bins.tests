@@ -1,0 +1,50 @@
+import ./samples { Row, by_decade, by_life_stage, counts_of }
+
+test "a sum keeps each source's bins, and joins only those with the same edges" {
+  both = by_decade().plus(by_life_stage())
+  expect both.total == 150
+  expect both.bins.map(bin => "{bin.span}: {bin.count}") == [
+    "under 20: 10",
+    "18 to under 25: 14",
+    "20 to under 30: 40",
+    "25 to under 40: 30",
+    "30 to under 40: 30",
+    "40 and over: 26",
+  ]
+}
+
+test "the order of addition doesn't matter" (
+  first: List<Row>,
+  second: List<Row>,
+  third: List<Row>,
+) {
+  (a, b, c) = (counts_of(first), counts_of(second), counts_of(third))
+  expect a.plus(b) == b.plus(a)
+  expect a.plus(b).plus(c) == a.plus(b.plus(c))
+  expect a.plus(b).plus(c) == counts_of(third + first.reversed() + second)
+  expect a.plus(Counts.new()) == a
+}
+
+test "a bin with no items is the same as no bin" {
+  expect Counts.of([Bin(Span.until(0, 10), 0), Bin(Span.until(5, 5), 0)]) == Counts<Int>.new()
+}
+
+test "an impossible bin is refused by its index" {
+  good = Bin(Span.until(0, 10), 3)
+  expect Counts.of([good, Bin(Span.until(0, 10), -1)]) fails BinError.negative_count(1)
+  expect Counts.of([Bin(Span.until(5, 5), 1), good]) fails BinError.items_in_empty_span(0)
+}
+
+test "a total is exact up to the largest Int, and refused past it" {
+  huge = Bin(Span.until(0, 10), Int.max_value() - 1)
+  one = Bin(Span.until(0, each(10, 20)), 1)
+  full = Counts.of([huge]).plus(Counts.of([one]))
+  expect full.total == Int.max_value()
+  expect full.plus(Counts.of([one])) fails TooManyItems {}
+  expect Counts.of([huge, one, one]) fails TooManyItems {}
+}
+
+test "zero and minus zero are the same edge" {
+  counts = Counts.of([Bin(Span.until(0.0, 1.0), 1), Bin(Span.until(-0.0, 1.0), 2)])
+  expect counts.bins == [Bin(Span.until(0.0, 1.0), 3)]
+}
