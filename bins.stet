@@ -44,6 +44,19 @@ TooManyItems is Shown {
   fn text(self) -> LogLine { "the total is too large for an Int" }
 }
 
+// A subgroup has `wanted` items in `span`, where the whole has only `held` with those same edges.
+pub data NotASubgroup<T: Ordered + Copy + Owned> { span: Span<T>, wanted: Int, held: Int }
+
+NotASubgroup<T: Ordered + Copy + Owned + Shown> is Shown {
+  fn text(self) -> LogLine {
+    if @held == 0 {
+      return "no occupied bin has the same edges as the subgroup's {@span}"
+    }
+
+    "the subgroup has {@wanted} items in {@span}, but the whole has only {@held}"
+  }
+}
+
 // Counts with no items, for a sum to start from.
 pub fn Counts.new() -> Counts<T> { Counts { bins: [], total: 0 } }
 
@@ -78,6 +91,56 @@ pub fn Counts.plus(self, other: Counts<T>) -> Counts<T> fails TooManyItems {
 
   total = @total.checked_add(other.total) else fail TooManyItems {}
   Counts { bins: merged(@bins + other.bins), total }
+}
+
+// What's left once a subgroup is taken out. Its items must have been counted in the very bins that
+// it names, and not in another source's bins that overlap them, or the bounds of the rest won't
+// hold.
+pub fn Counts.minus(self, subgroup: Counts<T>) -> Counts<T> fails NotASubgroup<T> {
+  claim succeeds == every part in subgroup.bins { part.count <= stated(@bins, part.span) }
+  claim if succeeds { result.total == @total - subgroup.total }
+  claim if succeeds {
+    every span: Span<T> {
+      stated(result.bins, span) == stated(@bins, span) - stated(subgroup.bins, span)
+    }
+  }
+
+  var rest = copy @bins
+  for done, part in subgroup.bins {
+    invariant rest.size == @bins.size
+    invariant every at, bin in rest { bin.span == @bins[at].span and bin.count >= 0 }
+    invariant every at, bin in rest {
+      bin.count == @bins[at].count or subgroup.bins[..done].any(taken => taken.span == bin.span)
+    }
+
+    invariant rest.sum(bin => bin.count) == @total - subgroup.bins[..done].sum(bin => bin.count)
+    invariant every span: Span<T> {
+      stated(rest, span) == stated(@bins, span) - stated(subgroup.bins[..done], span)
+    }
+
+    at = @find_bin(part.span)
+      else fail NotASubgroup { span: part.span, wanted: part.count, held: 0 }
+    held = @bins[at].count
+    if held < part.count {
+      fail NotASubgroup { span: part.span, wanted: part.count, held }
+    }
+
+    rest[at].count -= part.count
+  }
+
+  rest.retain(bin => bin.count > 0)
+  Counts { bins: rest, total: @total - subgroup.total }
+}
+
+fn Counts.find_bin(self, span: Span<T>) -> Int? {
+  claim if result is some(at) {
+    0 <= at < @bins.size and @bins[at].span == span and @bins[at].count == stated(@bins, span)
+  } else {
+    stated(@bins, span) == 0
+  }
+
+  at = @bins.partition_point(bin => bin.span.sorts_before(span))
+  if @bins.get(at) is some(bin) and bin.span == span { at } else { none }
 }
 
 // Sorts occupied bins, and adds up those that have the same edges.

@@ -48,3 +48,31 @@ test "zero and minus zero are the same edge" {
   counts = Counts.of([Bin(Span.until(0.0, 1.0), 1), Bin(Span.until(-0.0, 1.0), 2)])
   expect counts.bins == [Bin(Span.until(0.0, 1.0), 3)]
 }
+
+test "a subgroup comes out of the bins with its edges, and no others" {
+  students = Counts.of([Bin(Span.until(18, 25), 14), Bin(Span.at_least(40), 1)])
+  rest = by_decade().plus(by_life_stage()).minus(students)
+  others = Counts.of([Bin(Span.until(25, 40), 30), Bin(Span.at_least(40), 5)])
+  expect rest.total == 135 and rest == by_decade().plus(others)
+}
+
+test "subtracting undoes adding" (first: List<Row>, second: List<Row>) {
+  (a, b) = (counts_of(first), counts_of(second))
+  expect a.plus(b).minus(b) == a
+  expect a.minus(a) == Counts<Int>.new()
+}
+
+test "a subgroup with other edges is refused, whether they're finer, coarser or apart" {
+  span = each(Span.until(20, 25), Span.until(20, 40), Span.until(18, 25), Span.at_least(90))
+  expect by_decade().minus(Counts.of([Bin(span, 1)])) fails NotASubgroup { wanted: 1, held: 0, .. }
+  expect by_decade().minus(Counts.of([Bin(span, 0)])) == by_decade()
+}
+
+test "a subgroup can't be larger than its bin, even if other bins overlap that" {
+  too_many = Counts.of([Bin(Span.until(18, 25), 15)])
+  expect by_decade().plus(by_life_stage()).minus(too_many) fails NotASubgroup {
+    wanted: 15,
+    held: 14,
+    ..,
+  }
+}
