@@ -3,6 +3,8 @@
 
 pub module
 
+part questions
+
 import ./scale
 import ./span as spans
 

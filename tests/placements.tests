@@ -1,0 +1,45 @@
+// Compares the answers with a model that tries every placement of a few items within their bins.
+
+import bins { Bounds, Counts }
+import ../samples { Shape, counts_of, span_of }
+
+// The bin of each item.
+type Items = List<Shape> where it.size <= 4
+
+// Edges are from 1 to 6, and ranks are asked of 0 to 7, so -1 and 7 stand for all values beyond.
+const values: List<Int> = [-1, 0, 1, 2, 3, 4, 5, 6, 7]
+
+fn holds(shape: Shape, value: Int) -> Bool {
+  match shape {
+    :closed(a, b) => a <= value <= b or b <= value <= a
+    :below(edge) => value < edge
+    :at_least(edge) => value >= edge
+  }
+}
+
+fn placements(items: [Shape]) -> List<List<Int>> {
+  var found: List<List<Int>> = [[]]
+  for item in items {
+    choices = values.filter(value => holds(item, value))
+    found = found.flat_map(placed => choices.map(value => placed + [value]))
+  }
+
+  found
+}
+
+fn grouped(items: [Shape]) -> Counts<Int> { counts_of(items.map(item => (item, 1))) }
+
+fn extremes(counts: [Int]) -> Bounds? { Bounds { least: try counts.min(), most: try counts.max() } }
+
+test "a range's bounds are the extremes over all placements" (items: Items, range: Shape) {
+  true_counts = placements(items).map(placed => Int(placed.count(value => holds(range, value))))
+  expect extremes(true_counts) == grouped(items).count_in(span_of(range))
+}
+
+test "a rank's bounds are the extremes over all placements" (items: Items) {
+  all = placements(items)
+  for value in 0..=7 {
+    true_ranks = all.map(placed => Int(placed.count(other => other < value)))
+    expect extremes(true_ranks) == grouped(items).rank_of(value)
+  }
+}

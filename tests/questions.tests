@@ -1,0 +1,32 @@
+import bins { Bin, Bounds, Counts, Span }
+import ../samples { by_decade, by_life_stage }
+
+test "a range that cuts through bins has bounds from each source's own bins" {
+  both = by_decade().plus(by_life_stage())
+  expect both.count_in(Span.until(18, 25)) == Bounds { least: 14, most: 64 }
+  expect "{both.count_in(Span.until(20, 30))}" == "40 to 84"
+  expect both.count_in(Span.until(20, 30)).exact() is none
+}
+
+test "a range whose ends cut no bin is counted exactly" {
+  both = by_decade().plus(by_life_stage())
+  expect both.count_in(Span.below(40)).exact() == 124
+  expect "{both.count_in(Span.at_least(40))}" == "exactly 26"
+}
+
+test "a bin with no items doesn't make a count inexact" {
+  unoccupied = Counts.of([Bin(Span.until(18, 25), 0)])
+  expect by_decade().plus(unoccupied).count_in(Span.until(20, 30)).exact() == 40
+}
+
+test "there's nothing in an empty range, or in empty counts" {
+  expect by_decade().count_in(Span.until(25, 25)).exact() == 0
+  expect Counts<Int>.new().count_in(Span.at_least(0)).exact() == 0
+}
+
+test "a value's rank is the number of items below it" {
+  expect by_decade().rank_of(30).exact() == 50
+  expect by_decade().rank_of(31) == Bounds { least: 50, most: 80 }
+  expect by_decade().rank_of(Int.min_value()).exact() == 0
+  expect Counts<F64>.new().rank_of(F64.nan()) fails :not_a_number
+}
