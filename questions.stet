@@ -34,6 +34,99 @@ pub fn Counts.rank_of(self, value: T) -> Bounds fails EdgeError {
   Bounds { least: @total - others.most, most: @total - others.least }
 }
 
+// The values that the item at this rank could have, or none if there's no such item. The smallest
+// item has rank 0, and the largest has rank `total - 1`.
+pub fn Counts.value_at(self, rank: Int) -> Span<T>? {
+  claim (result is not none) == (0 <= rank < @total)
+
+  if 0 <= rank < @total { @values_between_ranks(rank, rank) } else { none }
+}
+
+// The values that the median could have, or none if there are no items. If the total is even, any
+// value from the lower middle item to the upper one is a median, so this covers their average too.
+pub fn Counts.median(self) -> Span<T>? {
+  claim (result is not none) == (@total > 0)
+
+  if @total > 0 { @values_between_ranks((@total - 1) / 2, @total / 2) } else { none }
+}
+
+// From the lowest value that the item at `first` could have to the highest for the one at `last`.
+fn Counts.values_between_ranks(self, first: Int, last: Int) -> Span<T> {
+  proved require 0 <= first <= last < @total
+  claim every value: T {
+    (result.start <= value) == (first < could_be_at_most(@bins, value))
+  }
+
+  claim every value: T {
+    result.ends_after(value) == (must_be_below(@bins, value) <= last)
+  }
+
+  lowest = span_by_start(@bins, first)
+  highest = span_by_end(@bins, last)
+  Span { ..lowest, end: highest.end }
+}
+
+// The span of the item at this rank, when every item is as low as its bin allows.
+fn span_by_start<T: Ordered + Copy + Owned>(bins: [Bin<T>], rank: Int) -> Span<T> {
+  proved require is_in_order(bins), is_rank_in(bins, rank)
+  claim every value: T {
+    (result.start <= value) == (rank < could_be_at_most(bins, value))
+  }
+
+  bins[find_item(bins, rank)].span
+}
+
+// The span of the item at this rank, when every item is as high as its bin allows.
+fn span_by_end<T: Ordered + Copy + Owned>(bins: [Bin<T>], rank: Int) -> Span<T> {
+  proved require is_rank_in(bins, rank)
+  claim every value: T {
+    result.ends_after(value) == (must_be_below(bins, value) <= rank)
+  }
+
+  var by_end = copy bins
+  by_end.sort_with((a, b) => a.span.ends_before_end_of(b.span))
+  at = find_item(by_end, rank)
+  prove every value: T {
+    by_end[at].span.ends_after(value) == (must_be_below(by_end, value) <= rank)
+  } by {
+    prove must_be_below(by_end, value)
+      == must_be_below(by_end[..at], value) + must_be_below(by_end[at..], value)
+    prove if by_end[at].span.ends_after(value) { must_be_below(by_end[at..], value) == 0 }
+    prove must_be_below(by_end[..at], value) <= rank
+  }
+
+  by_end[at].span
+}
+
+// The index of the bin that holds an item, if items are numbered from 0 through the list.
+fn find_item<T: Ordered + Copy + Owned>(bins: [Bin<T>], rank: Int) -> Int {
+  proved require is_rank_in(bins, rank)
+  claim 0 <= result < bins.size
+  claim bins[..result].sum(bin => bin.count) <= rank < bins[..result + 1].sum(bin => bin.count)
+
+  var passed = 0
+  for at, bin in bins {
+    invariant passed == bins[..at].sum(done => done.count) and passed <= rank
+
+    if rank - passed < bin.count { return at }
+    passed += bin.count
+  }
+
+  panic("a rank is less than the total")
+}
+
 fn Counts.items_where(self, is_counted: fn(Span<T>) -> Bool) -> Int {
   @bins.sum(bin => if is_counted(bin.span) { bin.count } else { 0 })
+}
+
+spec fn is_rank_in<T: Ordered + Copy + Owned>(bins: [Bin<T>], rank: Int) -> Bool {
+  0 <= rank < bins.sum(bin => bin.count) and every bin in bins { bin.count > 0 }
+}
+
+internal spec fn could_be_at_most<T: Ordered + Copy + Owned>(bins: [Bin<T>], value: T) -> Int {
+  bins.sum(bin => if bin.span.start <= value { bin.count } else { 0 })
+}
+
+internal spec fn must_be_below<T: Ordered + Copy + Owned>(bins: [Bin<T>], value: T) -> Int {
+  bins.sum(bin => if bin.span.ends_after(value) { 0 } else { bin.count })
 }

@@ -43,3 +43,28 @@ test "a rank's bounds are the extremes over all placements" (items: Items) {
     expect extremes(true_ranks) == grouped(items).rank_of(value)
   }
 }
+
+test "a rank's span has just the values that some placement puts there" (items: Items) {
+  all = placements(items).map(placed => placed.sorted())
+  for rank in 0..items.size {
+    span = grouped(items).value_at(rank) else panic("there's an item at this rank")
+    for value in values {
+      expect span.has(value) == all.any(placed => placed[rank] == value)
+    }
+  }
+}
+
+fn is_median(placed: [Int], value: Int) -> Bool {
+  2 * placed.count(other => other < value) <= placed.size
+    and 2 * placed.count(other => other > value) <= placed.size
+}
+
+test "the median's span has just the medians of some placement" (items: Items) {
+  median = grouped(items).median()
+  expect (median is none) == items.is_empty()
+  span = median else return
+  all = placements(items)
+  for value in values {
+    expect span.has(value) == all.any(placed => is_median(placed, value))
+  }
+}

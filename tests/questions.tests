@@ -30,3 +30,28 @@ test "a value's rank is the number of items below it" {
   expect by_decade().rank_of(Int.min_value()).exact() == 0
   expect Counts<F64>.new().rank_of(F64.nan()) fails :not_a_number
 }
+
+test "the value at a rank is in the bin that holds it, if bins don't overlap" {
+  expect by_decade().value_at(each(0, 9)) == Span.below(20)
+  expect by_decade().value_at(each(10, 49)) == Span.until(20, 30)
+  expect by_decade().value_at(99) == Span.at_least(40)
+  expect by_decade().value_at(each(Int.min_value(), -1, 100, Int.max_value())) is none
+}
+
+test "two sources can bound a median more closely than either's bins" {
+  expect by_decade().plus(Counts.of([Bin(Span.until(25, 28), 50)])).median() == Span.until(25, 30)
+}
+
+test "the median of an even total covers both middle items" {
+  expect by_decade().median() == Span.until(20, 40)
+  expect Counts<Int>.new().median() is none
+}
+
+test "ranks are exact at the largest total" {
+  half = Int.max_value() / 2
+  counts =
+    Counts.of([Bin(Span.below(0), half), Bin(Span.until(0, 1), 1), Bin(Span.at_least(1), half)])
+  expect counts.median() == Span.until(0, 1)
+  expect counts.value_at(Int.max_value() - 1) == Span.at_least(1)
+  expect counts.rank_of(1).exact() == half + 1
+}
