@@ -1,6 +1,6 @@
 // The package's promises, stated about the items themselves. This file is only here for its proofs.
 
-import ./bins { Bin, Counts, Span, stated }
+import ./bins { Bin, Counts, Span, could_be_at_most, must_be_below, stated }
 
 // A bin, and the true values of its items.
 pub spec data FilledBin { bin: Bin<Int>, values: List<Value> }
@@ -47,6 +47,66 @@ pub proof fn most_count_is_reached(counts: Counts<Int>, range: Span<Int>) {
 pub proof fn exact_unless_straddled(counts: Counts<Int>, range: Span<Int>) {
   claim (counts.count_in(range).exact() is none)
     == any bin in counts.bins { bin.span.overlaps(range) and not bin.span.is_within(range) }
+}
+
+pub spec fn Placement.count_below(self, value: Int) -> Int {
+  @filled_bins.sum(filled => filled.values.count(other => other.number < value))
+}
+
+pub spec fn Placement.count_at_most(self, value: Int) -> Int {
+  @filled_bins.sum(filled => filled.values.count(other => other.number <= value))
+}
+
+// Whether the items, if they were sorted, would have the value at this index.
+pub spec fn Placement.has_at_rank(self, rank: Int, value: Int) -> Bool {
+  @count_below(value) <= rank < @count_at_most(value)
+}
+
+// Whether no more than half of the items are on either side of the value.
+pub spec fn Placement.has_median(self, value: Int) -> Bool {
+  size = @filled_bins.sum(filled => filled.values.size)
+  2 * @count_below(value) <= size <= 2 * @count_at_most(value)
+}
+
+pub proof fn rank_bounds_are_firm(counts: Counts<Int>, value: Int, truth: Placement) {
+  require truth.fits(counts)
+  claim counts.rank_of(value).least <= truth.count_below(value) <= counts.rank_of(value).most
+}
+
+pub proof fn rank_bounds_are_reached(counts: Counts<Int>, value: Int) {
+  spec high = gathered_at(counts, value)
+  spec low = gathered_at(counts, Int.min_value())
+
+  claim high.fits(counts) and high.count_below(value) == counts.rank_of(value).least
+  claim low.fits(counts) and low.count_below(value) == counts.rank_of(value).most
+}
+
+pub proof fn values_are_firm(counts: Counts<Int>, rank: Int, value: Int, truth: Placement) {
+  require truth.fits(counts)
+  claim if counts.value_at(rank) is some(span) and truth.has_at_rank(rank, value) {
+    span.has(value)
+  }
+
+  claim if counts.median() is some(span) and truth.has_median(value) { span.has(value) }
+
+  prove must_be_below(counts.bins, value) <= truth.count_below(value)
+  prove truth.count_at_most(value) <= could_be_at_most(counts.bins, value)
+  prove truth.filled_bins.sum(filled => filled.values.size) == counts.total
+}
+
+pub proof fn values_are_reached(counts: Counts<Int>, rank: Int, value: Int) {
+  spec truth = gathered_at(counts, value)
+
+  claim truth.fits(counts)
+  claim if counts.value_at(rank) is some(span) and span.has(value) {
+    truth.has_at_rank(rank, value)
+  }
+
+  claim if counts.median() is some(span) and span.has(value) { truth.has_median(value) }
+
+  prove must_be_below(counts.bins, value) == truth.count_below(value)
+  prove truth.count_at_most(value) == could_be_at_most(counts.bins, value)
+  prove truth.filled_bins.sum(filled => filled.values.size) == counts.total
 }
 
 // Puts all of a bin's items at one value.

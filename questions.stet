@@ -29,6 +29,12 @@ pub fn Counts.count_in(self, range: Span<T>) -> Bounds {
 
 // How many items are below the value, which is its rank if ranks start from 0.
 pub fn Counts.rank_of(self, value: T) -> Bounds fails EdgeError {
+  claim succeeds == (value == value)
+  claim if succeeds { result.least == must_be_below(@bins, value) }
+  claim if succeeds {
+    result.most == @bins.sum(bin => if bin.span.start < value { bin.count } else { 0 })
+  }
+
   // This counts the other items, since `Span.below` needs a type with a known least value.
   others = @count_in(Span.at_least(value))
   Bounds { least: @total - others.most, most: @total - others.least }
