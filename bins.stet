@@ -11,6 +11,7 @@ import ./span as spans
 pub type Span<T: Ordered + Copy + Owned> = spans.Span<T>
 pub type EdgeError = spans.EdgeError
 pub trait HasLeast = scale.HasLeast
+pub trait Stepped = scale.Stepped
 
 // A source's statement that `count` items lie somewhere in `span`.
 pub data Bin<T: Ordered + Copy + Owned> { span: Span<T>, count: Int }

@@ -165,3 +165,11 @@ proof fn equal_if_same_statements(a: Counts<Int>, b: Counts<Int>) {
 proof fn listed_if_stated(counts: Counts<Int>, bin: Bin<Int>) {
   claim counts.bins.has(bin) == (bin.count > 0 and stated(counts.bins, bin.span) == bin.count)
 }
+
+pub proof fn inclusive_edges_are_kept(low: Int, high: Int, value: Int) {
+  require low <= high
+  claim Span.through(low, high).has(value) == (low <= value <= high)
+  claim Span.above_through(low, high).has(value) == (low < value <= high)
+  claim Span.at_most(high).has(value) == (value <= high)
+  claim Span.above(low).has(value) == (low < value)
+}

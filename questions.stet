@@ -69,7 +69,7 @@ fn Counts.values_between_ranks(self, first: Int, last: Int) -> Span<T> {
 
   lowest = span_by_start(@bins, first)
   highest = span_by_end(@bins, last)
-  Span { ..lowest, end: highest.end }
+  Span { ..lowest, end: highest.end, ceiling: highest.ceiling }
 }
 
 // The span of the item at this rank, when every item is as low as its bin allows.

@@ -1,5 +1,7 @@
 // What a span can ask of its values' type, beyond their order.
 
+import time { Date, DayNumber }
+
 // A type whose least value is known. A span that's open below starts there. Otherwise a bin of u8s
 // under 18 would seem to reach outside the range from 0 to 18, and its bounds would be too wide.
 pub trait HasLeast: Ordered + Copy + Owned {
@@ -7,14 +9,130 @@ pub trait HasLeast: Ordered + Copy + Owned {
     claim result == result and every value: Self { not (value < result) }
 }
 
-pub Int is HasLeast {
-  fn least() -> Int { Int.min_value() }
-}
+// A type whose values are numbered in order, with no gaps. That lets a span end just past a value.
+pub trait Stepped: HasLeast {
+  position(self) -> i128 uses nothing
 
-pub F64 is HasLeast {
-  fn least() -> F64 { -F64.infinity() }
+  // Undoes `position`, and returns none past either end of the type.
+  at_position(position: i128) -> Self? uses nothing
 }
 
 pub Text is HasLeast {
   fn least() -> Text { "" }
+}
+
+pub Char is HasLeast {
+  fn least() -> Char { Char(u8(0)) }
+}
+
+pub Bool is HasLeast {
+  fn least() -> Bool { false }
+}
+
+pub i128 is HasLeast {
+  fn least() -> i128 { i128.min_value() }
+}
+
+pub Int is HasLeast, Stepped {
+  fn least() -> Int { Int.min_value() }
+  fn position(self) -> i128 { self }
+  fn at_position(position: i128) -> Int? { Int.of(position) }
+}
+
+pub i8 is HasLeast, Stepped {
+  fn least() -> i8 { i8.min_value() }
+  fn position(self) -> i128 { self }
+  fn at_position(position: i128) -> i8? { i8.of(position) }
+}
+
+pub i16 is HasLeast, Stepped {
+  fn least() -> i16 { i16.min_value() }
+  fn position(self) -> i128 { self }
+  fn at_position(position: i128) -> i16? { i16.of(position) }
+}
+
+pub i32 is HasLeast, Stepped {
+  fn least() -> i32 { i32.min_value() }
+  fn position(self) -> i128 { self }
+  fn at_position(position: i128) -> i32? { i32.of(position) }
+}
+
+pub u8 is HasLeast, Stepped {
+  fn least() -> u8 { 0 }
+  fn position(self) -> i128 { self }
+  fn at_position(position: i128) -> u8? { u8.of(position) }
+}
+
+pub u16 is HasLeast, Stepped {
+  fn least() -> u16 { 0 }
+  fn position(self) -> i128 { self }
+  fn at_position(position: i128) -> u16? { u16.of(position) }
+}
+
+pub u32 is HasLeast, Stepped {
+  fn least() -> u32 { 0 }
+  fn position(self) -> i128 { self }
+  fn at_position(position: i128) -> u32? { u32.of(position) }
+}
+
+pub u64 is HasLeast, Stepped {
+  fn least() -> u64 { 0 }
+  fn position(self) -> i128 { self }
+  fn at_position(position: i128) -> u64? { u64.of(position) }
+}
+
+every Decimal is HasLeast {
+  fn least() -> Self { Self.units(Int.min_value()) }
+}
+
+every Decimal is Stepped {
+  fn position(self) -> i128 { @units }
+  fn at_position(position: i128) -> Self? { Self.units(try Int.of(position)) }
+}
+
+pub Date is HasLeast, Stepped {
+  fn least() -> Date { Date { year: 0, month: 1, day: 1 } }
+  fn position(self) -> i128 { @day_number() }
+  fn at_position(position: i128) -> Date? { Date.from_day_number(try DayNumber.of(position)) }
+}
+
+pub Moment is HasLeast, Stepped {
+  fn least() -> Moment { Moment.epoch() - (1 << 59) * 1us }
+  fn position(self) -> i128 { @micros() }
+  fn at_position(position: i128) -> Moment? { Moment.checked_from_micros(try Int.of(position)) }
+}
+
+pub Duration is HasLeast, Stepped {
+  fn least() -> Duration { -(1 << 60) * 1us }
+  fn position(self) -> i128 { @micros() }
+  fn at_position(position: i128) -> Duration? { Duration.checked_from_micros(try Int.of(position)) }
+}
+
+// A float's bits count up from zero to infinity. Zero and minus zero share a position.
+pub F64 is HasLeast, Stepped {
+  fn least() -> F64 { -F64.infinity() }
+
+  fn position(self) -> i128 {
+    i128(@abs().bits()) * if self < 0.0 { -1 } else { 1 }
+  }
+
+  fn at_position(position: i128) -> F64? {
+    bits = try u64.of(position.abs())
+    if bits > F64.infinity().bits() { return none }
+    if position < 0 { -F64.from_bits(bits) } else { F64.from_bits(bits) }
+  }
+}
+
+pub F32 is HasLeast, Stepped {
+  fn least() -> F32 { -F32.infinity() }
+
+  fn position(self) -> i128 {
+    i128(@abs().bits()) * if self < 0.0 { -1 } else { 1 }
+  }
+
+  fn at_position(position: i128) -> F32? {
+    bits = try u32.of(position.abs())
+    if bits > F32.infinity().bits() { return none }
+    if position < 0 { -F32.from_bits(bits) } else { F32.from_bits(bits) }
+  }
 }

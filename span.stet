@@ -1,6 +1,6 @@
 // Runs of consecutive values, which serve as bins, as the ranges asked about, and as answers.
 
-import ./scale { HasLeast }
+import ./scale { HasLeast, Stepped }
 
 // The values from `start` up to but not including `end`, or from `start` on if there's no end.
 //
@@ -10,6 +10,8 @@ pub type Span<T: Ordered + Copy + Owned> {
   internal start: T,
   internal end: T?,
   internal is_open_below: Bool = false,  // No low edge was given, so `start` is T's least value.
+  // A high edge that was T's greatest value, so that there's no `end`.
+  internal ceiling: T? = none,
 } where start == start and (end is none or end is some(edge) and start <= edge)
 
 Span is Equal
@@ -57,6 +59,36 @@ pub fn Span.below<T: HasLeast>(high: T) -> Span<T> fails EdgeError {
   Span { ..Span.until(T.least(), high), is_open_below: true }
 }
 
+// The values from `first` to `last`, including both.
+pub fn Span.through<T: Stepped>(first: T, last: T) -> Span<T> fails EdgeError {
+  check_edges(first, last)
+  end = next_value(last)
+  Span { start: first, end, ceiling: if end is none { last } else { none } }
+}
+
+// `last` and all the values below it.
+pub fn Span.at_most<T: Stepped>(last: T) -> Span<T> fails EdgeError {
+  Span { ..Span.through(T.least(), last), is_open_below: true }
+}
+
+// All the values above `low`.
+pub fn Span.above<T: Stepped>(low: T) -> Span<T> fails EdgeError {
+  Span.at_least(low).without_start()
+}
+
+// The values above `low`, up to and including `last`.
+pub fn Span.above_through<T: Stepped>(low: T, last: T) -> Span<T> fails EdgeError {
+  Span.through(low, last).without_start()
+}
+
+fn Span.without_start<T: Stepped>(self) -> Span<T> {
+  // Nothing is above a type's greatest value, so that leaves an empty span.
+  start = next_value(@start) else return Span { start: @start, end: @start }
+  Span { ..self, start }
+}
+
+fn next_value<T: Stepped>(value: T) -> T? { T.at_position(value.position() + 1) }
+
 fn check_edges<T: Ordered>(low: T, high: T) fails EdgeError {
   if is_nan(low) or is_nan(high) { fail :not_a_number }
   if high < low { fail :reversed }
@@ -70,8 +102,14 @@ pub fn Span.low(self) -> T? {
   if @is_open_below { none } else { @start }
 }
 
-// The first value past the span, or none if it's open above.
+// The first value past the span, or none if there isn't one, as when it's open above.
 pub fn Span.high(self) -> T? { @end }
+
+// The span's greatest value, or none if it's open above or empty.
+pub fn Span.last<T: Stepped>(self) -> T? {
+  end = @end else return @ceiling
+  if @is_empty() { none } else { T.at_position(end.position() - 1) }
+}
 
 pub fn Span.has(self, value: T) -> Bool { @start <= value and @ends_after(value) }
 
@@ -104,14 +142,20 @@ internal fn Span.ends_after(self, value: T) -> Bool {
   value < end
 }
 
-internal fn Span.ends_before_end_of(self, other: Span<T>) -> Bool {
-  @end is some(end) and other.ends_after(end)
+internal fn Span.ends_before_end_of(self, other: Span<T>) -> Bool { is_lower(@end, other.end) }
+
+// Compares high edges, where none is above every value.
+fn is_lower<T: Ordered>(a: T?, b: T?) -> Bool {
+  first = a else return false
+  second = b else return true
+  first < second
 }
 
 // The order that bins are listed in. Only equal spans tie.
 internal fn Span.sorts_before(self, other: Span<T>) -> Bool {
   if @start != other.start { return @start < other.start }
   if @end != other.end { return @ends_before_end_of(other) }
+  if @ceiling != other.ceiling { return is_lower(@ceiling, other.ceiling) }
   @is_open_below and not other.is_open_below
 }
 
@@ -119,6 +163,7 @@ Span<T: Ordered + Copy + Owned + Shown> is Shown {
   fn text(self) -> Text {
     match (@low(), @high()) {
       (some(low), some(high)) => "{low} to under {high}"
+      (some(low), none) if @ceiling is some(last) => "{low} through {last}"
       (some(low), none) => "{low} and over"
       (none, some(high)) => "under {high}"
       (none, none) => "any value"

@@ -33,3 +33,36 @@ test "edges that are reversed or NaN are refused" {
 expect "{Span.until(18, 25)}" == "18 to under 25"
 expect "{Span.below(18)}" == "under 18"
 expect "{Span.at_least(65)}" == "65 and over"
+
+test "a span is the same however its edges are written" {
+  expect Span.through(18, 24) == Span.until(18, 25)
+  expect Span.above_through(17, 24) == Span.until(18, 25)
+  expect Span.at_most(17) == Span.below(18) and Span.above(64) == Span.at_least(65)
+}
+
+test "each form has just its own values, even at the ends of the type" (a: u8, b: u8) {
+  (low, high) = (min(a, b), max(a, b))
+  for number in 0..=255 {
+    value = u8(number)
+    expect Span.through(low, high).has(value) == (low <= value <= high)
+    expect Span.above_through(low, high).has(value) == (low < value <= high)
+    expect Span.at_most(a).has(value) == (value <= a)
+    expect Span.above(a).has(value) == (value > a)
+  }
+}
+
+test "inclusive edges that are reversed or NaN are refused" {
+  expect Span.through(25, 24) fails :reversed
+  expect Span.at_most(F64.nan()) fails :not_a_number
+  expect Span.above(F64.nan()) fails :not_a_number
+}
+
+expect Span.until(18, 25).last() == 24
+expect Span.until(18, 18).last() is none and Span.at_least(18).last() is none
+expect Span<u8>.below(18).is_within(Span<u8>.until(0, 18))
+
+test "a span that ends at its type's greatest value isn't taken for an open one" {
+  brightest = Span<u8>.through(192, 255)
+  expect brightest.last() == 255 and brightest != Span<u8>.at_least(192)
+  expect "{brightest}" == "192 through 255"
+}

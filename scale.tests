@@ -1,0 +1,37 @@
+type Usd = Decimal(2)
+
+// Whether a value's position leads back to it, and its neighbors are on the right sides of it.
+fn is_numbered_in_order<T: Stepped>(value: T) -> Bool {
+  at = value.position()
+  if T.at_position(at + 1) is some(next) and not (value < next) { return false }
+  if T.at_position(at) != value { return false }
+  if T.at_position(at - 1) is some(previous) { previous < value } else { value == T.least() }
+}
+
+fn is_sound_at<T: Stepped>(value: T) -> Bool {
+  is_numbered_in_order(value) and is_numbered_in_order(T.least())
+}
+
+test "signed integers are numbered in order" (a: Int, b: i8, c: i16, d: i32) {
+  expect is_sound_at(a) and is_sound_at(b) and is_sound_at(c) and is_sound_at(d)
+}
+
+test "unsigned integers are numbered in order" (a: u8, b: u16, c: u32, d: u64) {
+  expect is_sound_at(a) and is_sound_at(b) and is_sound_at(c) and is_sound_at(d)
+}
+
+test "money and times are numbered in order" (a: Usd, b: Date, c: Moment, d: Duration) {
+  expect is_sound_at(a) and is_sound_at(b) and is_sound_at(c) and is_sound_at(d)
+}
+
+test "floats are numbered in order, with none skipped" (a: F64, b: F32) {
+  expect (a.is_nan() or is_sound_at(a)) and (b.is_nan() or is_sound_at(b))
+  if a < F64.infinity() {
+    expect F64.at_position(a.position() + 1) == a.nextafter(F64.infinity())
+  }
+}
+
+test "floats have one zero, and end at infinity" {
+  expect is_sound_at(each(0.0, -0.0, F64.infinity()))
+  expect F64.at_position(F64.infinity().position() + 1) is none
+}
