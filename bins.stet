@@ -3,7 +3,7 @@
 
 pub module
 
-part questions
+part questions, estimates
 
 import ./scale
 import ./span as spans

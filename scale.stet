@@ -15,6 +15,10 @@ pub trait Stepped: HasLeast {
 
   // Undoes `position`, and returns none past either end of the type.
   at_position(position: i128) -> Self? uses nothing
+
+  // How much room the values from this one through `last` take up, which only estimates ask.
+  // A type whose values aren't evenly spaced has to replace this.
+  width_through(self, last: Self) -> F64 uses nothing { F64(last.position() - @position() + 1) }
 }
 
 pub Text is HasLeast {
@@ -121,6 +125,8 @@ pub F64 is HasLeast, Stepped {
     if bits > F64.infinity().bits() { return none }
     if position < 0 { -F64.from_bits(bits) } else { F64.from_bits(bits) }
   }
+
+  fn width_through(self, last: F64) -> F64 { last.nextafter(F64.infinity()) - self }
 }
 
 pub F32 is HasLeast, Stepped {
@@ -135,4 +141,6 @@ pub F32 is HasLeast, Stepped {
     if bits > F32.infinity().bits() { return none }
     if position < 0 { -F32.from_bits(bits) } else { F32.from_bits(bits) }
   }
+
+  fn width_through(self, last: F32) -> F64 { F64(last.nextafter(F32.infinity())) - F64(self) }
 }
