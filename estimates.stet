@@ -18,6 +18,53 @@ pub fn Counts.estimate_rank_of<T: Stepped>(self, value: T) -> F64? fails EdgeErr
   @estimate_count_in(Span.below(value))
 }
 
+// An estimate for `value_at`. It's none if there's no such item, or it falls in an open-ended bin.
+pub fn Counts.estimate_value_at<T: Stepped>(self, rank: Int) -> T? {
+  span = try @value_at(rank)
+  estimate = last_value_where(try span.low(), try span.last(), value => @item_reaches(rank, value))
+  is_unknown = @bins.any(bin => bin.span.has(estimate) and width_of(bin.span) is none)
+  if is_unknown { none } else { estimate }
+}
+
+// An estimate for `median`. If the total is even, it's halfway between the two middle items'
+// estimates, rounded down to a value of the type.
+pub fn Counts.estimate_median<T: Stepped>(self) -> T? {
+  lower = try @estimate_value_at((@total - 1) / 2)
+  upper = try @estimate_value_at(@total / 2)
+  last_value_where(lower, upper, value => lower.width_through(value) <= value.width_through(upper))
+}
+
+// Whether the item at this rank is estimated to be at the value or above it. Each item is taken to
+// be in the middle of its share of the room.
+fn Counts.item_reaches<T: Stepped>(self, rank: Int, value: T) -> Bool {
+  below = Span.below(value) catch _ { panic("a value between two edges isn't NaN") }
+
+  // An open-ended bin that the value cuts is left out. That can only move an estimate that ends up
+  // in such a bin, and the caller drops those.
+  var from_cut_bins = 0.0
+  for bin in @bins { from_cut_bins += bin.estimate_cut_by(below) else 0.0 }
+  from_cut_bins <= F64(rank - @items_where(span => span.is_within(below))) + 0.5
+}
+
+// Bisects for the last value that passes a test, which `first` is taken to pass.
+fn last_value_where<T: Stepped>(first: T, last: T, passes: fn(T) -> Bool) -> T {
+  var found = first, low = first.position(), high = last.position()
+  while low < high {
+    decreases high - low
+
+    middle = high - (high - low) / 2
+    value = T.at_position(middle) else panic("a Stepped type's positions have no gaps")
+    if passes(value) {
+      found = value
+      low = middle
+    } else {
+      high = middle - 1
+    }
+  }
+
+  found
+}
+
 // The range's share of the bin's items if it cuts through the bin, and 0 if it doesn't.
 fn Bin.estimate_cut_by<T: Stepped>(self, range: Span<T>) -> F64? {
   if @span.is_within(range) or not @span.overlaps(range) { return 0.0 }

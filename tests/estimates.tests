@@ -1,5 +1,5 @@
-import bins { Bin, Counts, Span }
-import ../samples { Row, Shape, by_decade, by_life_stage, counts_of, span_of }
+import bins { Bin, Counts, Span, Stepped }
+import ../samples { Edge, Row, Shape, SmallCount, by_decade, by_life_stage, counts_of, span_of }
 
 test "an estimate takes its share of each bin that the range cuts" {
   both = by_decade().plus(by_life_stage())
@@ -50,4 +50,62 @@ test "an estimated rank is within the bounds, for any floats" (
   } else if counts.estimate_rank_of(value) is some(estimate) {
     expect F64(counts.rank_of(value).least) <= estimate <= F64(counts.rank_of(value).most)
   }
+}
+
+test "the estimated median agrees with the textbook formula for grouped data" {
+  marks = Counts.of([
+    Bin(Span.until(0.0, 10.0), 5),
+    Bin(Span.until(10.0, 20.0), 8),
+    Bin(Span.at_least(20.0), each(6, 7)),
+  ])
+  textbook = 10.0 + (F64(marks.total) / 2.0 - 5.0) / 8.0 * 10.0
+  expect marks.estimate_median() is some(median) and (median - textbook).abs() < 1e-12
+}
+
+test "an estimated value draws on every bin that overlaps there" {
+  // An estimated 10 + 40 + 14 + 10 of the 150 are under 30, and each year from there adds 3 + 2.
+  both = by_decade().plus(by_life_stage())
+  expect both.estimate_value_at(each(74, 78)) == 30
+  expect both.estimate_value_at(73) == 29 and both.estimate_value_at(79) == 31
+  expect both.estimate_median() == 30
+}
+
+test "a median in a gap between bins is halfway between the middle items" {
+  expect Counts.of([Bin(Span.through(2, 2), 3), Bin(Span.through(8, 8), 3)]).estimate_median() == 5
+}
+
+test "there's no estimate for an item that's missing, or in an open-ended bin" {
+  expect by_decade().estimate_value_at(each(-1, 0, 99, 100)) is none
+  expect Counts<Int>.new().estimate_median() is none
+  mixed = Counts.of([Bin(Span.until(0, 100), 100), Bin(Span.at_least(65), 1)])
+  expect mixed.estimate_value_at(64) == 64 and mixed.estimate_value_at(65) is none
+}
+
+test "evenly spread items are estimated exactly" (rows: List<(Edge, Edge, SmallCount)>) {
+  var items = List<Int>(), grouped = List<Bin<Int>>()
+  for (a, b, per_value) in rows {
+    for value in min(a, b)..=max(a, b) { items.grow_by(per_value, value) }
+    grouped.push(Bin(span_of(:closed(a, b)), per_value * (max(a, b) - min(a, b) + 1)))
+  }
+
+  counts = Counts.of(grouped)
+  for rank, item in items.sorted() { expect counts.estimate_value_at(rank) == item }
+}
+
+fn are_within_bounds<T: Stepped>(counts: Counts<T>, rank: Int) -> Bool {
+  is_within(counts.estimate_median(), counts.median())
+    and is_within(counts.estimate_value_at(rank), counts.value_at(rank))
+}
+
+fn is_within<T: Stepped>(estimate: T?, bounds: Span<T>?) -> Bool {
+  value = estimate else return true
+  bounds is some(span) and span.has(value)
+}
+
+test "an estimated value is within the bounds" (
+  rows: List<Row>,
+  floats: List<(F64, F64, u32)>,
+  rank: u8,
+) {
+  expect are_within_bounds(counts_of(rows), rank) and are_within_bounds(float_counts(floats), rank)
 }
