@@ -14,3 +14,11 @@
 5. The bounds are the tightest there are. Some placement of the items reaches each.
 6. A count is called exact when no occupied bin straddles an end of the range, and only then.
 7. An estimate is given only when it's asked for, and is never outside the firm bounds.
+
+## Other rules
+- A bin with no items is the same as no bin. It isn't listed, and a subgroup's needn't match anything.
+- A span is kept and printed in half-open form, so `through(18, 24)` equals `until(18, 25)` and prints as "18 to under 25". With floats, an included high edge prints as the next float up.
+- An open end isn't the same edge as a type's least or greatest value. For u8, `below(18)` and `until(0, 18)` give the same bounds, but they're different bins, and only the second has estimates.
+- A range may be empty, as `until(5, 5)` is, and then holds exactly 0 items.
+- A bin of floats whose width is infinite as an F64 has no estimates, like an open-ended one.
+- An estimated value is rounded down to a value of the type, so a median of Ints is whole. Use F64 edges to get a fraction.
