@@ -149,15 +149,7 @@ proof fn equal_if_same_statements(a: Counts<Int>, b: Counts<Int>) {
   require every span: Span<Int> { stated(a.bins, span) == stated(b.bins, span) }
   claim a == b
 
-  prove every bin in a.bins { b.bins.has(bin) } by {
-    listed_if_stated(a, bin)
-    listed_if_stated(b, bin)
-  }
-
-  prove every bin in b.bins { a.bins.has(bin) } by {
-    listed_if_stated(a, bin)
-    listed_if_stated(b, bin)
-  }
+  prove every bin in a.bins { b.bins.has(bin) } by { listed_if_stated(a, bin) }
 
   same_members_sorted(a.bins, b.bins, (x, y) => x.span.sorts_before(y.span))
 }

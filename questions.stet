@@ -97,7 +97,6 @@ fn span_by_end<T: Ordered + Copy + Owned>(bins: [Bin<T>], rank: Int) -> Span<T> 
   } by {
     prove must_be_below(by_end, value)
       == must_be_below(by_end[..at], value) + must_be_below(by_end[at..], value)
-    prove if by_end[at].span.ends_after(value) { must_be_below(by_end[at..], value) == 0 }
     prove must_be_below(by_end[..at], value) <= rank
   }
 
@@ -112,8 +111,6 @@ fn find_item<T: Ordered + Copy + Owned>(bins: [Bin<T>], rank: Int) -> Int {
 
   var passed = 0
   for at, bin in bins {
-    invariant passed == bins[..at].sum(done => done.count) and passed <= rank
-
     if rank - passed < bin.count { return at }
     passed += bin.count
   }
