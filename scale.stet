@@ -121,8 +121,9 @@ pub F64 is HasLeast, Stepped {
   }
 
   fn at_position(position: i128) -> F64? {
-    bits = try u64.of(position.abs())
-    if bits > F64.infinity().bits() { return none }
+    limit = i128(F64.infinity().bits())
+    if position < -limit or position > limit { return none }
+    bits = u64(position.abs())
     if position < 0 { -F64.from_bits(bits) } else { F64.from_bits(bits) }
   }
 
@@ -137,8 +138,9 @@ pub F32 is HasLeast, Stepped {
   }
 
   fn at_position(position: i128) -> F32? {
-    bits = try u32.of(position.abs())
-    if bits > F32.infinity().bits() { return none }
+    limit = i128(F32.infinity().bits())
+    if position < -limit or position > limit { return none }
+    bits = u32(position.abs())
     if position < 0 { -F32.from_bits(bits) } else { F32.from_bits(bits) }
   }
 

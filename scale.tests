@@ -35,3 +35,5 @@ test "floats have one zero, and end at infinity" {
   expect is_sound_at(each(0.0, -0.0, F64.infinity()))
   expect F64.at_position(F64.infinity().position() + 1) is none
 }
+
+expect F64.at_position(i128.min_value()) is none and F32.at_position(i128.min_value()) is none
