@@ -66,6 +66,8 @@ Age is HasLeast, Stepped {
 }
 ```
 
+Your project's `stet prove` and `stet release` then check those lines. They refuse a type if `least` isn't its least value, or if its positions are out of order, skip a number or don't lead back to their values. `stet run` and `stet build` don't check that.
+
 ## Counts
 
 | Call | What it gives |

@@ -10,11 +10,23 @@ pub trait HasLeast: Ordered + Copy + Owned {
 }
 
 // A type whose values are numbered in order, with no gaps. That lets a span end just past a value.
+// The bounds would be wrong otherwise, so each type has to prove these claims. A NaN has no number.
 pub trait Stepped: HasLeast {
   position(self) -> i128 uses nothing
+    claim every other: Self {
+      if self < other { result < other.position() }
+    }
+    claim if self == self { Self.at_position(result) == self }
 
   // Undoes `position`, and returns none past either end of the type.
   at_position(position: i128) -> Self? uses nothing
+    claim if result is some(value) { value == value and value.position() == position }
+    // No position between two values is skipped.
+    claim every low: Self {
+      every high: Self {
+        if low <= high and low.position() <= position <= high.position() { result is not none }
+      }
+    }
 
   // How much room the values from this one through `last` take up, which only estimates ask.
   // A type whose values aren't evenly spaced has to replace this.
