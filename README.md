@@ -89,7 +89,7 @@ Time depends on the number of bins, and not of items. With two million bins, a s
 
 ## What's proved
 
-These are proved for bins of Int, and for calls that return.
+These are proved for bins of Int, u8, F64, `Decimal(2)`, Date and Text, and for calls that return.
 
 - Each way of writing a span has just the values in the table above.
 - A sum's total, and its count for each pair of edges, are exactly its sources' added up. Swapping or regrouping the sources gives an equal sum. It's refused only if the total doesn't fit.
@@ -100,7 +100,7 @@ These are proved for bins of Int, and for calls that return.
 
 ## What's only tested
 
-- Types other than Int. They run the same code, apart from how their values are numbered.
+- The other types. They run the same code, apart from how their values are numbered.
 - The estimates, and that they stay within the firm bounds.
 - Printing, a span's `low`, `high` and `last`, and the details in a failure.
 - That no call panics. Overflows and indexes that aren't proved safe are checked at run time.

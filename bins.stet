@@ -154,7 +154,7 @@ fn merged<T: Ordered + Copy + Owned>(take bins: List<Bin<T>>) -> List<Bin<T>> {
   claim result.sum(bin => bin.count) == (old bins).sum(bin => bin.count)
   claim every span: Span<T> { stated(result, span) == stated(old bins, span) }
 
-  bins.sort_with((a, b) => a.span.sorts_before(b.span))
+  sort_by_edges(edit bins)
   var distinct_bins = List<Bin<T>>()
   for at, bin in bins {
     invariant every kept in distinct_bins { kept.count > 0 and not kept.span.is_empty() }
@@ -166,6 +166,22 @@ fn merged<T: Ordered + Copy + Owned>(take bins: List<Bin<T>>) -> List<Bin<T>> {
     if edit distinct_bins.last() is some(last) and last.span == bin.span {
       last.count += bin.count
     } else {
+      // Importers with float edges need these steps.
+      proof if distinct_bins.last() is some(last) {
+        prove not bin.span.sorts_before(bins[at - 1].span)
+        prove last.span.sorts_before(bin.span) by {
+          spans.sorts_before_is_total(bins[at - 1].span, bin.span)
+        }
+
+        prove every kept in distinct_bins {
+          kept.span.sorts_before(bin.span) and not bin.span.sorts_before(kept.span)
+        } by {
+          spans.sorts_before_is_total(last.span, bin.span)
+          spans.sorts_before_is_total(kept.span, bin.span)
+          spans.sorts_before_is_transitive(kept.span, last.span, bin.span)
+        }
+      }
+
       distinct_bins.push(bin)
     }
   }
@@ -173,11 +189,33 @@ fn merged<T: Ordered + Copy + Owned>(take bins: List<Bin<T>>) -> List<Bin<T>> {
   distinct_bins
 }
 
+fn sort_by_edges<T: Ordered + Copy + Owned>(edit bins: List<Bin<T>>) {
+  claim is_permutation(bins, old bins)
+  claim every at in 1..bins.size { not bins[at].span.sorts_before(bins[at - 1].span) }
+
+  // The order is one that a sort can use. Importers with float edges need this step.
+  prove every a in bins {
+    every b in bins {
+      every c in bins {
+        not (a.span.sorts_before(b.span) and b.span.sorts_before(a.span))
+          and (not a.span.sorts_before(c.span)
+            or a.span.sorts_before(b.span)
+            or b.span.sorts_before(c.span))
+      }
+    }
+  } by {
+    spans.sorts_before_is_total(a.span, b.span)
+    spans.sorts_before_is_transitive(b.span, a.span, c.span)
+  }
+
+  bins.sort_with((a, b) => a.span.sorts_before(b.span))
+}
+
 // How many items are in bins with exactly these edges.
 pub spec fn stated<T: Ordered + Copy + Owned>(bins: [Bin<T>], span: Span<T>) -> Int {
   bins.sum(bin => if bin.span == span { bin.count } else { 0 })
 }
 
-spec fn is_in_order<T: Ordered + Copy + Owned>(bins: [Bin<T>]) -> Bool {
+internal spec fn is_in_order<T: Ordered + Copy + Owned>(bins: [Bin<T>]) -> Bool {
   bins.strictly_sorted((a, b) => a.span.sorts_before(b.span))
 }

@@ -1,88 +1,114 @@
 // The package's promises, stated about the items themselves. This file is only here for its proofs.
 
-import ./bins { Bin, Counts, Span, could_be_at_most, must_be_below, stated }
+part proved_types
+
+import time { Date }
+import ./bins {
+  Bin, Counts, HasLeast, Span, Stepped, could_be_at_most, is_in_order, must_be_below, stated,
+}
 
 // A bin, and the true values of its items.
-pub spec data FilledBin { bin: Bin<Int>, values: List<Value> }
+pub spec data FilledBin<T: HasLeast> { bin: Bin<T>, values: List<Value<T>> }
 
 // This keeps a proof's numbers, which have no limit, to those that a program can hold.
-pub data Value { number: Int }
+pub data Value<T: HasLeast> { number: T }
 
-pub spec data Placement { filled_bins: List<FilledBin> }
+pub spec data Placement<T: HasLeast> { filled_bins: List<FilledBin<T>> }
 
 // Whether these items could be the ones that were counted.
-pub spec fn Placement.fits(self, counts: Counts<Int>) -> Bool {
-  @filled_bins.map(filled => filled.bin) == counts.bins and every filled in @filled_bins {
+pub spec fn Placement.fits(self, counts: Counts<T>) -> Bool {
+  identical(@filled_bins.map(filled => filled.bin), counts.bins) and every filled in @filled_bins {
     filled.values.size == filled.bin.count
       and every value in filled.values { filled.bin.span.has(value.number) }
   }
 }
 
-pub spec fn Placement.count_in(self, range: Span<Int>) -> Int {
+pub spec fn Placement.count_in(self, range: Span<T>) -> Int {
   @filled_bins.sum(filled => filled.count_in(range))
 }
 
-pub spec fn FilledBin.count_in(self, range: Span<Int>) -> Int {
+pub spec fn FilledBin.count_in(self, range: Span<T>) -> Int {
   @values.count(value => range.has(value.number))
 }
 
-pub proof fn count_bounds_are_firm(counts: Counts<Int>, range: Span<Int>, truth: Placement) {
+pub proof fn count_bounds_are_firm<T: HasLeast>(
+  counts: Counts<T>,
+  range: Span<T>,
+  truth: Placement<T>,
+) {
   require truth.fits(counts)
   claim counts.count_in(range).least <= truth.count_in(range) <= counts.count_in(range).most
 }
 
-pub proof fn least_count_is_reached(counts: Counts<Int>, range: Span<Int>) {
-  spec truth = gathered_at(counts, range.end else Int.min_value())
+pub proof fn least_count_is_reached<T: HasLeast>(counts: Counts<T>, range: Span<T>) {
+  spec truth = gathered_at(counts, range.end else T.least())
 
   claim truth.fits(counts) and truth.count_in(range) == counts.count_in(range).least
+
+  prove every bin in counts.bins {
+    range.has(gathered_value(bin.span, range.end else T.least())) == bin.span.is_within(range)
+  }
 }
 
-pub proof fn most_count_is_reached(counts: Counts<Int>, range: Span<Int>) {
+pub proof fn most_count_is_reached<T: HasLeast>(counts: Counts<T>, range: Span<T>) {
   spec truth = gathered_at(counts, range.start)
 
   claim truth.fits(counts) and truth.count_in(range) == counts.count_in(range).most
 }
 
 // A bin straddles an end of the range if it has values both inside and outside it.
-pub proof fn exact_unless_straddled(counts: Counts<Int>, range: Span<Int>) {
+pub proof fn exact_unless_straddled<T: HasLeast>(counts: Counts<T>, range: Span<T>) {
   claim (counts.count_in(range).exact() is none)
     == any bin in counts.bins { bin.span.overlaps(range) and not bin.span.is_within(range) }
 }
 
-pub spec fn Placement.count_below(self, value: Int) -> Int {
+pub spec fn Placement.count_below(self, value: T) -> Int {
   @filled_bins.sum(filled => filled.values.count(other => other.number < value))
 }
 
-pub spec fn Placement.count_at_most(self, value: Int) -> Int {
+pub spec fn Placement.count_at_most(self, value: T) -> Int {
   @filled_bins.sum(filled => filled.values.count(other => other.number <= value))
 }
 
 // Whether the items, if they were sorted, would have the value at this index.
-pub spec fn Placement.has_at_rank(self, rank: Int, value: Int) -> Bool {
+pub spec fn Placement.has_at_rank(self, rank: Int, value: T) -> Bool {
   @count_below(value) <= rank < @count_at_most(value)
 }
 
 // Whether no more than half of the items are on either side of the value.
-pub spec fn Placement.has_median(self, value: Int) -> Bool {
+pub spec fn Placement.has_median(self, value: T) -> Bool {
   size = @filled_bins.sum(filled => filled.values.size)
   2 * @count_below(value) <= size <= 2 * @count_at_most(value)
 }
 
-pub proof fn rank_bounds_are_firm(counts: Counts<Int>, value: Int, truth: Placement) {
-  require truth.fits(counts)
+pub proof fn rank_bounds_are_firm<T: HasLeast>(counts: Counts<T>, value: T, truth: Placement<T>) {
+  require truth.fits(counts), value == value
   claim counts.rank_of(value).least <= truth.count_below(value) <= counts.rank_of(value).most
 }
 
-pub proof fn rank_bounds_are_reached(counts: Counts<Int>, value: Int) {
+pub proof fn rank_bounds_are_reached<T: HasLeast>(counts: Counts<T>, value: T) {
+  require value == value
+
   spec high = gathered_at(counts, value)
-  spec low = gathered_at(counts, Int.min_value())
+  spec low = gathered_at(counts, T.least())
 
   claim high.fits(counts) and high.count_below(value) == counts.rank_of(value).least
   claim low.fits(counts) and low.count_below(value) == counts.rank_of(value).most
+
+  prove every bin in counts.bins { gathered_value(bin.span, T.least()) == bin.span.start }
+  prove every at, filled in low.filled_bins {
+    filled.values.count(other => other.number < value)
+      == if counts.bins[at].span.start < value { counts.bins[at].count } else { 0 }
+  }
 }
 
-pub proof fn values_are_firm(counts: Counts<Int>, rank: Int, value: Int, truth: Placement) {
-  require truth.fits(counts)
+pub proof fn values_are_firm<T: HasLeast>(
+  counts: Counts<T>,
+  rank: Int,
+  value: T,
+  truth: Placement<T>,
+) {
+  require truth.fits(counts), value == value
   claim if counts.value_at(rank) is some(span) and truth.has_at_rank(rank, value) {
     span.has(value)
   }
@@ -94,7 +120,9 @@ pub proof fn values_are_firm(counts: Counts<Int>, rank: Int, value: Int, truth: 
   prove truth.filled_bins.sum(filled => filled.values.size) == counts.total
 }
 
-pub proof fn values_are_reached(counts: Counts<Int>, rank: Int, value: Int) {
+pub proof fn values_are_reached<T: HasLeast>(counts: Counts<T>, rank: Int, value: T) {
+  require value == value
+
   spec truth = gathered_at(counts, value)
 
   claim truth.fits(counts)
@@ -110,10 +138,10 @@ pub proof fn values_are_reached(counts: Counts<Int>, rank: Int, value: Int) {
 }
 
 // Puts all of a bin's items at one value.
-spec fn heaped(bin: Bin<Int>, value: Value) -> FilledBin {
-  claim result.bin == bin and result.values.size == max(bin.count, 0)
-  claim every other in result.values { other == value }
-  claim every range: Span<Int> {
+spec fn heaped<T: HasLeast>(bin: Bin<T>, value: Value<T>) -> FilledBin<T> {
+  claim identical(result.bin, bin) and result.values.size == max(bin.count, 0)
+  claim every other in result.values { identical(other, value) }
+  claim every range: Span<T> {
     result.count_in(range) == if range.has(value.number) { max(bin.count, 0) } else { 0 }
   }
 
@@ -121,47 +149,61 @@ spec fn heaped(bin: Bin<Int>, value: Value) -> FilledBin {
 }
 
 // Puts every item at the target if its bin allows that, and otherwise at its bin's first value.
-pub spec fn gathered_at(counts: Counts<Int>, target: Int) -> Placement {
+pub spec fn gathered_at<T: HasLeast>(counts: Counts<T>, target: T) -> Placement<T> {
   claim result.fits(counts)
 
-  filled_bins = counts.bins.map(bin => heaped(bin, Value {
-    number: if bin.span.has(target) { target } else { bin.span.start },
-  }))
+  filled_bins =
+    counts.bins.map(bin => heaped(bin, Value { number: gathered_value(bin.span, target) }))
 
   Placement { filled_bins }
 }
 
-pub proof fn sums_commute(a: Counts<Int>, b: Counts<Int>) {
+spec fn gathered_value<T: HasLeast>(span: Span<T>, target: T) -> T {
+  if span.has(target) { target } else { span.start }
+}
+
+pub proof fn sums_commute<T: HasLeast>(a: Counts<T>, b: Counts<T>) {
   require a.total + b.total <= Int.max_value()
   claim a.plus(b) == b.plus(a)
 
   equal_if_same_statements(a.plus(b), b.plus(a))
 }
 
-pub proof fn sums_associate(a: Counts<Int>, b: Counts<Int>, c: Counts<Int>) {
+pub proof fn sums_associate<T: HasLeast>(a: Counts<T>, b: Counts<T>, c: Counts<T>) {
   require a.total + b.total + c.total <= Int.max_value()
   claim a.plus(b).plus(c) == a.plus(b.plus(c))
 
   equal_if_same_statements(a.plus(b).plus(c), a.plus(b.plus(c)))
 }
 
-proof fn equal_if_same_statements(a: Counts<Int>, b: Counts<Int>) {
-  require every span: Span<Int> { stated(a.bins, span) == stated(b.bins, span) }
+proof fn equal_if_same_statements<T: HasLeast>(a: Counts<T>, b: Counts<T>) {
+  require every span: Span<T> { stated(a.bins, span) == stated(b.bins, span) }
   claim a == b
 
   prove every bin in a.bins { b.bins.has(bin) } by { listed_if_stated(a, bin) }
+  prove every bin in b.bins { a.bins.has(bin) } by {
+    listed_if_stated(b, bin)
+    listed_if_stated(a, bin)
+  }
 
-  same_members_sorted(a.bins, b.bins, (x, y) => x.span.sorts_before(y.span))
+  equal_if_same_bins(a.bins, b.bins)
 }
 
-proof fn listed_if_stated(counts: Counts<Int>, bin: Bin<Int>) {
+// std's `same_members_sorted` won't do for floats, where equal edges may be 0.0 and -0.0.
+proof fn equal_if_same_bins<T: HasLeast>(a: [Bin<T>], b: [Bin<T>]) {
+  require is_in_order(a), is_in_order(b)
+  require every bin in a { b.has(bin) }, every bin in b { a.has(bin) }
+  claim a == b
+
+  if a.size > 0 and b.size > 0 {
+    prove b.has(a[0]) and a.has(b[0])
+    prove a[0] == b[0]
+    prove every at in 1..a.size { a[at] != b[0] and b.has(a[at]) }
+    prove every at in 1..b.size { b[at] != a[0] and a.has(b[at]) }
+    equal_if_same_bins(a[1..], b[1..])
+  }
+}
+
+proof fn listed_if_stated<T: HasLeast>(counts: Counts<T>, bin: Bin<T>) {
   claim counts.bins.has(bin) == (bin.count > 0 and stated(counts.bins, bin.span) == bin.count)
-}
-
-pub proof fn inclusive_edges_are_kept(low: Int, high: Int, value: Int) {
-  require low <= high
-  claim Span.through(low, high).has(value) == (low <= value <= high)
-  claim Span.above_through(low, high).has(value) == (low < value <= high)
-  claim Span.at_most(high).has(value) == (value <= high)
-  claim Span.above(low).has(value) == (low < value)
 }

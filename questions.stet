@@ -69,17 +69,24 @@ fn Counts.values_between_ranks(self, first: Int, last: Int) -> Span<T> {
 
   lowest = span_by_start(@bins, first)
   highest = span_by_end(@bins, last)
-  Span { ..lowest, end: highest.end, ceiling: highest.ceiling }
+  lowest.to_end_of(highest)
 }
 
 // The span of the item at this rank, when every item is as low as its bin allows.
 fn span_by_start<T: Ordered + Copy + Owned>(bins: [Bin<T>], rank: Int) -> Span<T> {
   proved require is_in_order(bins), is_rank_in(bins, rank)
+  proved require every bin in bins { not bin.span.is_empty() }
   claim every value: T {
     (result.start <= value) == (rank < could_be_at_most(bins, value))
   }
 
-  bins[find_item(bins, rank)].span
+  claim must_be_below(bins, result.start) <= rank
+
+  at = find_item(bins, rank)
+  prove every bin in bins[at..] { bin.span.ends_after(bins[at].span.start) }
+  prove must_be_below(bins[at..], bins[at].span.start) == 0
+  prove must_be_below(bins[..at], bins[at].span.start) <= rank
+  bins[at].span
 }
 
 // The span of the item at this rank, when every item is as high as its bin allows.
@@ -92,12 +99,24 @@ fn span_by_end<T: Ordered + Copy + Owned>(bins: [Bin<T>], rank: Int) -> Span<T> 
   var by_end = copy bins
   by_end.sort_with((a, b) => a.span.ends_before_end_of(b.span))
   at = find_item(by_end, rank)
+
+  // Importers with text or tuples for edges need these steps.
   prove every value: T {
     by_end[at].span.ends_after(value) == (must_be_below(by_end, value) <= rank)
   } by {
     prove must_be_below(by_end, value)
       == must_be_below(by_end[..at], value) + must_be_below(by_end[at..], value)
-    prove must_be_below(by_end[..at], value) <= rank
+    if by_end[at].span.ends_after(value) {
+      prove every bin in by_end[at..] { bin.span.ends_after(value) }
+      prove must_be_below(by_end[at..], value) == 0
+      prove must_be_below(by_end[..at], value) <= rank
+    } else {
+      prove every bin in by_end[..at + 1] { not bin.span.ends_after(value) }
+      prove must_be_below(by_end[..at + 1], value) > rank
+      prove must_be_below(by_end[at + 1..], value) >= 0
+      prove must_be_below(by_end, value)
+        == must_be_below(by_end[..at + 1], value) + must_be_below(by_end[at + 1..], value)
+    }
   }
 
   by_end[at].span

@@ -13,19 +13,23 @@ pub trait HasLeast: Ordered + Copy + Owned {
 // The bounds would be wrong otherwise, so each type has to prove these claims. A NaN has no number.
 pub trait Stepped: HasLeast {
   position(self) -> i128 uses nothing
-    claim every other: Self {
-      if self < other { result < other.position() }
-    }
-    claim if self == self { Self.at_position(result) == self }
 
   // Undoes `position`, and returns none past either end of the type.
   at_position(position: i128) -> Self? uses nothing
-    claim if result is some(value) { value == value and value.position() == position }
-    // No position between two values is skipped.
-    claim every low: Self {
-      every high: Self {
-        if low <= high and low.position() <= position <= high.position() { result is not none }
+    // Each value has a position of its own, which leads back to it.
+    claim every value: Self {
+      if value == value { (result == value) == (value.position() == position) }
+    }
+    // Lower values have lower positions.
+    claim if result is some(found) {
+      found == found and every value: Self {
+        if value == value { (value < found) == (value.position() < position) }
       }
+    }
+    // No position between two values is skipped.
+    claim if result is none {
+      (every value: Self { value != value or value.position() < position })
+        or (every value: Self { value != value or value.position() > position })
     }
 
   // How much room the values from this one through `last` take up, which only estimates ask.

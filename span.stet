@@ -7,12 +7,17 @@ import ./scale { HasLeast, Stepped }
 // Every span is kept in this half-open form, since comparing edges then says exactly whether two
 // spans share a value. With other forms, that depends on whether any value lies between two edges.
 pub type Span<T: Ordered + Copy + Owned> {
-  internal start: T,
-  internal end: T?,
-  internal is_open_below: Bool = false,  // No low edge was given, so `start` is T's least value.
-  // A high edge that was T's greatest value, so that there's no `end`.
-  internal ceiling: T? = none,
-} where start == start and (end is none or end is some(edge) and start <= edge)
+  internal readonly start: T,
+  internal readonly end: T?,
+  is_open_below: Bool = false,  // No low edge was given, so `start` is T's least value.
+  ceiling: T? = none,  // A high edge that was T's greatest value, so that there's no `end`.
+} where start == start and (end is none or end is some(edge) and edge == edge and start <= edge)
+  claim if @is_open_below {
+    every value: T { not (value < @start) }
+  }
+  claim if @ceiling is some(last) {
+    @end is none and last == last and every value: T { not (last < value) }
+  }
 
 Span is Equal
 
@@ -29,7 +34,7 @@ EdgeError is Shown {
 
 // The values from `low` up to but not including `high`. It's empty if they're equal.
 pub fn Span.until(low: T, high: T) -> Span<T> fails EdgeError {
-  claim succeeds == (low <= high)
+  claim succeeds == (not is_nan(low) and not is_nan(high) and low <= high)
   claim if succeeds {
     every value: T { result.has(value) == (low <= value < high) }
   }
@@ -61,6 +66,11 @@ pub fn Span.below<T: HasLeast>(high: T) -> Span<T> fails EdgeError {
 
 // The values from `first` to `last`, including both.
 pub fn Span.through<T: Stepped>(first: T, last: T) -> Span<T> fails EdgeError {
+  claim succeeds == (not is_nan(first) and not is_nan(last) and first <= last)
+  claim if succeeds {
+    every value: T { result.has(value) == (first <= value <= last) }
+  }
+
   check_edges(first, last)
   end = next_value(last)
   Span { start: first, end, ceiling: if end is none { last } else { none } }
@@ -68,26 +78,57 @@ pub fn Span.through<T: Stepped>(first: T, last: T) -> Span<T> fails EdgeError {
 
 // `last` and all the values below it.
 pub fn Span.at_most<T: Stepped>(last: T) -> Span<T> fails EdgeError {
+  claim fails == is_nan(last)
+  claim if succeeds {
+    every value: T { result.has(value) == (value <= last) }
+  }
+
   Span { ..Span.through(T.least(), last), is_open_below: true }
 }
 
 // All the values above `low`.
 pub fn Span.above<T: Stepped>(low: T) -> Span<T> fails EdgeError {
+  claim fails == is_nan(low)
+  claim if succeeds {
+    every value: T { result.has(value) == (low < value) }
+  }
+
   Span.at_least(low).without_start()
 }
 
 // The values above `low`, up to and including `last`.
 pub fn Span.above_through<T: Stepped>(low: T, last: T) -> Span<T> fails EdgeError {
+  claim succeeds == (not is_nan(low) and not is_nan(last) and low <= last)
+  claim if succeeds {
+    every value: T { result.has(value) == (low < value <= last) }
+  }
+
   Span.through(low, last).without_start()
 }
 
 fn Span.without_start<T: Stepped>(self) -> Span<T> {
+  proved require not @is_open_below
+
   // Nothing is above a type's greatest value, so that leaves an empty span.
   start = next_value(@start) else return Span { start: @start, end: @start }
   Span { ..self, start }
 }
 
-fn next_value<T: Stepped>(value: T) -> T? { T.at_position(value.position() + 1) }
+// From this span's low edge to the other's high edge.
+internal fn Span.to_end_of(self, other: Span<T>) -> Span<T> {
+  proved require other.ends_after(@start)
+
+  Span { ..self, end: other.end, ceiling: other.ceiling }
+}
+
+fn next_value<T: Stepped>(value: T) -> T? {
+  proved require not is_nan(value)
+  claim every other: T { (value < other) == (result is some(next) and next <= other) }
+  claim if result is some(next) { value < next }
+
+  prove T.at_position(value.position()) == value
+  T.at_position(try value.position().checked_add(1))
+}
 
 fn check_edges<T: Ordered>(low: T, high: T) fails EdgeError {
   if is_nan(low) or is_nan(high) { fail :not_a_number }
@@ -157,6 +198,20 @@ internal fn Span.sorts_before(self, other: Span<T>) -> Bool {
   if @end != other.end { return @ends_before_end_of(other) }
   if @ceiling != other.ceiling { return is_lower(@ceiling, other.ceiling) }
   @is_open_below and not other.is_open_below
+}
+
+internal proof fn sorts_before_is_total<T: Ordered + Copy + Owned>(a: Span<T>, b: Span<T>) {
+  claim not (a.sorts_before(b) and b.sorts_before(a))
+  claim (a == b) == (not a.sorts_before(b) and not b.sorts_before(a))
+}
+
+internal proof fn sorts_before_is_transitive<T: Ordered + Copy + Owned>(
+  a: Span<T>,
+  b: Span<T>,
+  c: Span<T>,
+) {
+  claim if a.sorts_before(b) and not c.sorts_before(b) { a.sorts_before(c) }
+  claim if not b.sorts_before(a) and b.sorts_before(c) { a.sorts_before(c) }
 }
 
 Span<T: Ordered + Copy + Owned + Shown> is Shown {

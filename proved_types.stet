@@ -1,0 +1,47 @@
+// Generic code is only proved for the types that it's used with. So this file uses each function
+// and law that has a claim with several types, and a new one belongs here too.
+
+part of proved
+
+pub type Usd = Decimal(2)
+
+// Any arguments for those functions and laws.
+pub data Given<T: HasLeast> { counts: Counts<T>, range: Span<T>, rank: Int, value: T }
+
+pub fn for_ints(given: Given<Int>) { use_stepped(given) }
+pub fn for_bytes(given: Given<u8>) { use_stepped(given) }
+pub fn for_floats(given: Given<F64>) { use_stepped(given) }
+pub fn for_money(given: Given<Usd>) { use_stepped(given) }
+pub fn for_dates(given: Given<Date>) { use_stepped(given) }
+pub fn for_text(given: Given<Text>) { use_ordered(given) }
+
+fn use_ordered<T: HasLeast>(given: Given<T>) {
+  Given { counts, range, rank, value } = given
+  _ = (Span.until(value, value), Span.at_least(value), Span.below(value))
+  _ = Counts.of(counts.bins).plus(counts).minus(counts)
+  _ = (counts.count_in(range), counts.rank_of(value), counts.value_at(rank), counts.median())
+
+  // These steps are here to have the laws proved for T.
+  proof if value == value {
+    truth = gathered_at(counts, value)
+    count_bounds_are_firm(counts, range, truth)
+    least_count_is_reached(counts, range)
+    most_count_is_reached(counts, range)
+    exact_unless_straddled(counts, range)
+    rank_bounds_are_firm(counts, value, truth)
+    rank_bounds_are_reached(counts, value)
+    values_are_firm(counts, rank, value, truth)
+    values_are_reached(counts, rank, value)
+    if 3 * counts.total <= Int.max_value() {
+      sums_commute(counts, counts)
+      sums_associate(counts, counts, counts)
+    }
+  }
+}
+
+fn use_stepped<T: Stepped>(given: Given<T>) {
+  use_ordered(given)
+  value = given.value
+  _ = (Span.through(value, value), Span.above_through(value, value))
+  _ = (Span.at_most(value), Span.above(value))
+}
