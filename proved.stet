@@ -7,6 +7,40 @@ import ./bins {
   Bin, Counts, HasLeast, Span, Stepped, could_be_at_most, is_in_order, must_be_below, stated,
 }
 
+// A user reads a span by its edges, so they have to describe the values that it has.
+pub proof fn low_and_high_give_the_values<T: HasLeast>(span: Span<T>, value: T) {
+  require value == value
+  claim span.has(value)
+    == (not (span.low() is some(low) and value < low)
+      and not (span.high() is some(high) and high <= value))
+}
+
+pub proof fn last_is_the_greatest_value<T: Stepped>(span: Span<T>, value: T) {
+  claim if span.last() is some(last) {
+    span.has(last) and not (span.has(value) and last < value)
+  } else {
+    span.is_empty() or span.high() is none
+  }
+}
+
+// An edge reads back as it was given, and an open end as none.
+pub proof fn edges_read_back<T: HasLeast>(low: T, high: T) {
+  require low <= high
+  claim Span.until(low, high).low() == low and Span.until(low, high).high() == high
+  claim Span.at_least(low).low() == low and Span.at_least(low).high() is none
+  claim Span.below(high).low() is none and Span.below(high).high() == high
+}
+
+pub proof fn inclusive_edges_read_back<T: Stepped>(low: T, last: T) {
+  require low <= last
+  claim Span.through(low, last).low() == low and Span.through(low, last).last() == last
+  claim Span.at_most(last).low() is none and Span.at_most(last).last() == last
+  claim Span.above_through(low, last).low() is not none
+  claim if low < last { Span.above_through(low, last).last() == last }
+  claim Span.above(low).low() is not none and Span.above(low).last() is none
+  claim Span.at_least(low).last() is none
+}
+
 // A bin, and the true values of its items.
 pub spec data FilledBin<T: HasLeast> { bin: Bin<T>, values: List<Value<T>> }
 

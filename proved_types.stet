@@ -24,6 +24,8 @@ fn use_ordered<T: HasLeast>(given: Given<T>) {
   // These steps are here to have the laws proved for T.
   proof if value == value {
     truth = gathered_at(counts, value)
+    low_and_high_give_the_values(range, value)
+    edges_read_back(value, value)
     count_bounds_are_firm(counts, range, truth)
     least_count_is_reached(counts, range)
     most_count_is_reached(counts, range)
@@ -41,7 +43,13 @@ fn use_ordered<T: HasLeast>(given: Given<T>) {
 
 fn use_stepped<T: Stepped>(given: Given<T>) {
   use_ordered(given)
-  value = given.value
+  Given { range, value, .. } = given
   _ = (Span.through(value, value), Span.above_through(value, value))
-  _ = (Span.at_most(value), Span.above(value))
+  _ = (Span.at_most(value), Span.above(value), range.last())
+
+  // These steps are here to have the laws proved for T.
+  proof if value == value {
+    last_is_the_greatest_value(range, value)
+    inclusive_edges_read_back(value, value)
+  }
 }
