@@ -19,6 +19,9 @@
 - A bin with no items is the same as no bin. It isn't listed, and a subgroup's needn't match anything.
 - A span is kept and printed in half-open form, so `through(18, 24)` equals `until(18, 25)` and prints as "18 to under 25". With floats, an included high edge prints as the next float up.
 - An open end isn't the same edge as a type's least or greatest value. For u8, `below(18)` and `until(0, 18)` give the same bounds, but they're different bins, and only the second has estimates.
+- In the answer for a rank or a median, an open end counts as beyond every edge, even one at the type's least or greatest value. With an item each in u8's `at_least(0)` and `through(100, 255)`, the lower is in `through(0, 255)` and the higher in `at_least(100)`.
+- Bins are listed by their low edges, with the open ones first, and then by their high edges.
+- A span with no low edge prints as "any value" if it reaches the type's greatest value, as u8's `at_most(255)` does.
 - A range may be empty, as `until(5, 5)` is, and then holds exactly 0 items.
 - A bin of floats whose width is infinite as an F64 has no estimates, like an open-ended one.
 - An estimated value is rounded down to a value of the type, so a median of Ints is whole. Use F64 edges to get a fraction.

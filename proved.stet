@@ -4,7 +4,8 @@ part proved_types
 
 import time { Date }
 import ./bins {
-  Bin, Counts, HasLeast, Span, Stepped, could_be_at_most, is_in_order, must_be_below, stated,
+  Bin, Counts, HasLeast, Span, Stepped, could_be_at_most, is_in_order, items_closed_above,
+  items_open_below, must_be_below, stated,
 }
 
 // A user reads a span by its edges, so they have to describe the values that it has.
@@ -169,6 +170,22 @@ pub proof fn values_are_reached<T: HasLeast>(counts: Counts<T>, rank: Int, value
   prove must_be_below(counts.bins, value) == truth.count_below(value)
   prove truth.count_at_most(value) == could_be_at_most(counts.bins, value)
   prove truth.filled_bins.sum(filled => filled.values.size) == counts.total
+}
+
+// An answer has no low edge just when there are enough items in bins that have none.
+pub proof fn answers_open_below<T: HasLeast>(counts: Counts<T>, rank: Int) {
+  spec open = items_open_below(counts.bins)
+
+  claim if counts.value_at(rank) is some(span) { (span.low() is none) == (rank < open) }
+  claim if counts.median() is some(span) { (span.low() is none) == (2 * open >= counts.total) }
+}
+
+pub proof fn answers_open_above<T: Stepped>(counts: Counts<T>, rank: Int) {
+  spec closed = items_closed_above(counts.bins)
+
+  claim if counts.value_at(rank) is some(span) { (span.last() is none) == (rank >= closed) }
+
+  claim if counts.median() is some(span) { (span.last() is none) == (2 * closed <= counts.total) }
 }
 
 // Puts all of a bin's items at one value.

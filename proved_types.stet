@@ -34,6 +34,7 @@ fn use_ordered<T: HasLeast>(given: Given<T>) {
     rank_bounds_are_reached(counts, value)
     values_are_firm(counts, rank, value, truth)
     values_are_reached(counts, rank, value)
+    answers_open_below(counts, rank)
     if 3 * counts.total <= Int.max_value() {
       sums_commute(counts, counts)
       sums_associate(counts, counts, counts)
@@ -43,7 +44,7 @@ fn use_ordered<T: HasLeast>(given: Given<T>) {
 
 fn use_stepped<T: Stepped>(given: Given<T>) {
   use_ordered(given)
-  Given { range, value, .. } = given
+  Given { counts, range, rank, value } = given
   _ = (Span.through(value, value), Span.above_through(value, value))
   _ = (Span.at_most(value), Span.above(value), range.last())
 
@@ -51,5 +52,6 @@ fn use_stepped<T: Stepped>(given: Given<T>) {
   proof if value == value {
     last_is_the_greatest_value(range, value)
     inclusive_edges_read_back(value, value)
+    answers_open_above(counts, rank)
   }
 }

@@ -67,6 +67,10 @@ fn Counts.values_between_ranks(self, first: Int, last: Int) -> Span<T> {
     result.ends_after(value) == (must_be_below(@bins, value) <= last)
   }
 
+  claim not result.is_empty()
+  claim (result.low() is none) == (first < items_open_below(@bins))
+  claim result.is_open_above() == (items_closed_above(@bins) <= last)
+
   lowest = span_by_start(@bins, first)
   highest = span_by_end(@bins, last)
   lowest.to_end_of(highest)
@@ -81,11 +85,13 @@ fn span_by_start<T: Ordered + Copy + Owned>(bins: [Bin<T>], rank: Int) -> Span<T
   }
 
   claim must_be_below(bins, result.start) <= rank
+  claim (result.low() is none) == (rank < items_open_below(bins))
 
   at = find_item(bins, rank)
   prove every bin in bins[at..] { bin.span.ends_after(bins[at].span.start) }
   prove must_be_below(bins[at..], bins[at].span.start) == 0
   prove must_be_below(bins[..at], bins[at].span.start) <= rank
+  proof counted_from_the_front(bins, at, rank, span => span.low() is none)
   bins[at].span
 }
 
@@ -96,30 +102,60 @@ fn span_by_end<T: Ordered + Copy + Owned>(bins: [Bin<T>], rank: Int) -> Span<T> 
     result.ends_after(value) == (must_be_below(bins, value) <= rank)
   }
 
-  var by_end = copy bins
-  by_end.sort_with((a, b) => a.span.ends_before_end_of(b.span))
+  claim result.is_open_above() == (items_closed_above(bins) <= rank)
+
+  by_end = sorted_by_end(bins)
   at = find_item(by_end, rank)
 
-  // Importers with text or tuples for edges need these steps.
+  // Importers with floats, text or tuples for edges need these steps.
   prove every value: T {
     by_end[at].span.ends_after(value) == (must_be_below(by_end, value) <= rank)
   } by {
-    prove must_be_below(by_end, value)
-      == must_be_below(by_end[..at], value) + must_be_below(by_end[at..], value)
-    if by_end[at].span.ends_after(value) {
-      prove every bin in by_end[at..] { bin.span.ends_after(value) }
-      prove must_be_below(by_end[at..], value) == 0
-      prove must_be_below(by_end[..at], value) <= rank
-    } else {
-      prove every bin in by_end[..at + 1] { not bin.span.ends_after(value) }
-      prove must_be_below(by_end[..at + 1], value) > rank
-      prove must_be_below(by_end[at + 1..], value) >= 0
-      prove must_be_below(by_end, value)
-        == must_be_below(by_end[..at + 1], value) + must_be_below(by_end[at + 1..], value)
-    }
+    counted_from_the_front(by_end, at, rank, span => not span.ends_after(value))
   }
 
+  proof counted_from_the_front(by_end, at, rank, span => not span.is_open_above())
   by_end[at].span
+}
+
+fn sorted_by_end<T: Ordered + Copy + Owned>(bins: [Bin<T>]) -> List<Bin<T>> {
+  claim is_permutation(result, bins)
+  claim every j in 0..result.size {
+    every i in 0..j { not result[j].span.ends_before_end_of(result[i].span) }
+  }
+
+  // The order is one that a sort can use. Importers with float edges need this step.
+  prove is_strict_weak_order(bins, (a, b) => a.span.ends_before_end_of(b.span))
+  var by_end = copy bins
+  by_end.sort_with((a, b) => a.span.ends_before_end_of(b.span))
+  by_end
+}
+
+// If the bins that pass a test come first, then an item's bin passes just when more items do than
+// its rank.
+proof fn counted_from_the_front<T: Ordered + Copy + Owned>(
+  bins: [Bin<T>],
+  at: Int,
+  rank: Int,
+  passes: fn(Span<T>) -> Bool,
+) {
+  require 0 <= at < bins.size, every bin in bins { bin.count > 0 }
+  require bins[..at].sum(bin => bin.count) <= rank < bins[..at + 1].sum(bin => bin.count)
+  require every j in 0..bins.size {
+    every i in 0..j { passes(bins[i].span) or not passes(bins[j].span) }
+  }
+
+  claim passes(bins[at].span)
+    == (rank < bins.sum(bin => if passes(bin.span) { bin.count } else { 0 }))
+
+  if passes(bins[at].span) {
+    prove every bin in bins[..at + 1] { passes(bin.span) }
+    prove bins[..at + 1].sum(bin => if passes(bin.span) { bin.count } else { 0 }) > rank
+  } else {
+    prove every bin in bins[at..] { not passes(bin.span) }
+    prove bins[at..].sum(bin => if passes(bin.span) { bin.count } else { 0 }) == 0
+    prove bins[..at].sum(bin => if passes(bin.span) { bin.count } else { 0 }) <= rank
+  }
 }
 
 // The index of the bin that holds an item, if items are numbered from 0 through the list.
@@ -151,4 +187,12 @@ internal spec fn could_be_at_most<T: Ordered + Copy + Owned>(bins: [Bin<T>], val
 
 internal spec fn must_be_below<T: Ordered + Copy + Owned>(bins: [Bin<T>], value: T) -> Int {
   bins.sum(bin => if bin.span.ends_after(value) { 0 } else { bin.count })
+}
+
+internal spec fn items_open_below<T: Ordered + Copy + Owned>(bins: [Bin<T>]) -> Int {
+  bins.sum(bin => if bin.span.low() is none { bin.count } else { 0 })
+}
+
+internal spec fn items_closed_above<T: Ordered + Copy + Owned>(bins: [Bin<T>]) -> Int {
+  bins.sum(bin => if bin.span.is_open_above() { 0 } else { bin.count })
 }

@@ -148,7 +148,10 @@ pub fn Span.high(self) -> T? { @end }
 
 // The span's greatest value, or none if it's open above or empty.
 pub fn Span.last<T: Stepped>(self) -> T? {
+  claim (result is none) == (@is_empty() or @is_open_above())
+
   end = @end else return @ceiling
+  prove T.at_position(@start.position()) == @start and T.at_position(end.position()) == end
   if @is_empty() { none } else { T.at_position(end.position() - 1) }
 }
 
@@ -183,7 +186,12 @@ internal fn Span.ends_after(self, value: T) -> Bool {
   value < end
 }
 
-internal fn Span.ends_before_end_of(self, other: Span<T>) -> Bool { is_lower(@end, other.end) }
+internal spec fn Span.is_open_above(self) -> Bool { @end is none and @ceiling is none }
+
+// An open end counts as above an edge at the type's greatest value.
+internal fn Span.ends_before_end_of(self, other: Span<T>) -> Bool {
+  if @end != other.end { is_lower(@end, other.end) } else { is_lower(@ceiling, other.ceiling) }
+}
 
 // Compares high edges, where none is above every value.
 fn is_lower<T: Ordered>(a: T?, b: T?) -> Bool {
@@ -192,12 +200,11 @@ fn is_lower<T: Ordered>(a: T?, b: T?) -> Bool {
   first < second
 }
 
-// The order that bins are listed in. Only equal spans tie.
+// The order that bins are listed in, with those that are open below first. Only equal spans tie.
 internal fn Span.sorts_before(self, other: Span<T>) -> Bool {
   if @start != other.start { return @start < other.start }
-  if @end != other.end { return @ends_before_end_of(other) }
-  if @ceiling != other.ceiling { return is_lower(@ceiling, other.ceiling) }
-  @is_open_below and not other.is_open_below
+  if @is_open_below != other.is_open_below { return @is_open_below }
+  @ends_before_end_of(other)
 }
 
 internal proof fn sorts_before_is_total<T: Ordered + Copy + Owned>(a: Span<T>, b: Span<T>) {

@@ -55,3 +55,27 @@ test "ranks are exact at the largest total" {
   expect counts.value_at(Int.max_value() - 1) == Span.at_least(1)
   expect counts.rank_of(1).exact() == half + 1
 }
+
+test "an answer keeps a high edge that's the greatest value of its type" {
+  halves = Counts.of([Bin(Span<u8>.through(0, 127), 1), Bin(Span<u8>.through(128, 255), 1)])
+  expect halves.median() is some(median) and median.last() == 255 and "{median}" == "0 through 255"
+}
+
+test "an answer is open below if its lowest item's bin is" {
+  counts = Counts.of([Bin(Span.below(20), 1), Bin(Span.until(20, 30), 1)])
+  expect counts.median() is some(median) and median.low() is none and "{median}" == "under 30"
+}
+
+test "an open end counts as beyond an edge at the end of the type, wherever its bin starts" {
+  start = each(u8(0), 100, 200)
+  counts = Counts.of([Bin(Span<u8>.at_least(start), 1), Bin(Span<u8>.through(100, 255), 1)])
+  expect counts.value_at(0) == Span<u8>.through(min(start, 100), 255)
+  expect counts.value_at(1) == Span<u8>.at_least(max(start, 100))
+}
+
+test "an open start counts as below an edge at the start of the type, wherever its bin ends" {
+  end = each(u8(10), 20, 30)
+  counts = Counts.of([Bin(Span<u8>.below(end), 1), Bin(Span<u8>.until(0, 20), 1)])
+  expect counts.value_at(0) == Span<u8>.below(min(end, 20))
+  expect counts.value_at(1) == Span<u8>.until(0, max(end, 20))
+}
