@@ -24,4 +24,5 @@
 - A span with no low edge prints as "any value" if it reaches the type's greatest value, as u8's `at_most(255)` does.
 - A range may be empty, as `until(5, 5)` is, and then holds exactly 0 items.
 - A bin of floats whose width is infinite as an F64 has no estimates, like an open-ended one.
+- Past 2^53 items, an estimated count or rank is moved to the nearest F64 within its bounds. If there is none, as for exactly 2^53 + 1 items, there's no estimate.
 - An estimated value is rounded down to a value of the type, so a median of Ints is whole. Use F64 edges to get a fraction.

@@ -5,17 +5,50 @@ part of bins
 
 // An estimate for `count_in`.
 pub fn Counts.estimate_count_in<T: Stepped>(self, range: Span<T>) -> F64? {
+  claim if result is some(estimate) { @count_in(range).allows(estimate) }
+
   bounds = @count_in(range)
   var from_cut_bins = 0.0
   for bin in @bins { from_cut_bins += try bin.estimate_cut_by(range) }
+  bounds.nearest_float(F64(bounds.least) + from_cut_bins)
+}
 
-  // Past 2^53 items, rounding alone could take the sum over the bound.
-  min(F64(bounds.least) + from_cut_bins, F64(bounds.most))
+// Past 2^53 items, rounding can take a guess outside the bounds, and there may be no float inside.
+fn Bounds.nearest_float(self, guess: F64) -> F64? {
+  claim if result is some(estimate) { @allows(estimate) }
+  claim if @most < 1 << 53 and guess == guess { result == guess.clamp(F64(@least), F64(@most)) }
+
+  (low, high) = (F64(@least), F64(@most))
+  clamped = guess.clamp(low, high)
+
+  // A bound may itself have been rounded outward, but by less than one step.
+  for estimate in [clamped, clamped.nextafter(low), clamped.nextafter(high)] {
+    if low <= estimate <= high and estimate.to_int(@least, @most) is not none { return estimate }
+  }
+
+  none
+}
+
+// The first comparison is exact up to 2^53, and the second from there on, where floats are whole.
+spec fn Bounds.allows(self, estimate: F64) -> Bool {
+  F64(@least) <= estimate <= F64(@most)
+    and estimate.to_int() is some(whole)
+    and @least <= whole <= @most
 }
 
 // An estimate for `rank_of`.
 pub fn Counts.estimate_rank_of<T: Stepped>(self, value: T) -> F64? fails EdgeError {
-  @estimate_count_in(Span.below(value))
+  claim succeeds == (value == value)
+  claim if succeeds and result is some(estimate) { @rank_of(value).allows(estimate) }
+
+  below = Span.below(value)
+  prove every bin in @bins {
+    bin.span.is_within(below) != bin.span.ends_after(value)
+      and bin.span.overlaps(below) == (bin.span.start < value)
+  }
+
+  prove @count_in(below) == @rank_of(value)
+  @estimate_count_in(below)
 }
 
 // An estimate for `value_at`. It's none if there's no such item, or it falls in an open-ended bin.

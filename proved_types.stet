@@ -47,6 +47,7 @@ fn use_stepped<T: Stepped>(given: Given<T>) {
   Given { counts, range, rank, value } = given
   _ = (Span.through(value, value), Span.above_through(value, value))
   _ = (Span.at_most(value), Span.above(value), range.last())
+  _ = (counts.estimate_count_in(range), counts.estimate_rank_of(value))
 
   // These steps are here to have the laws proved for T.
   proof if value == value {

@@ -1,4 +1,4 @@
-import bins { Bin, Counts, Span, Stepped }
+import bins { Bin, Bounds, Counts, Span, Stepped }
 import ../samples { Edge, Row, Shape, SmallCount, by_decade, by_life_stage, counts_of, span_of }
 
 test "an estimate takes its share of each bin that the range cuts" {
@@ -108,4 +108,50 @@ test "an estimated value is within the bounds" (
   rank: u8,
 ) {
   expect are_within_bounds(counts_of(rows), rank) and are_within_bounds(float_counts(floats), rank)
+}
+
+// Whether the estimate is within the bounds, without rounding them to floats.
+fn is_between(bounds: Bounds, estimate: F64) -> Bool {
+  estimate.floor().to_int() is some(under)
+    and estimate.ceil().to_int() is some(over)
+    and bounds.least <= under
+    and over <= bounds.most
+}
+
+// F64s are 2 apart from here on, and 1024 apart just below the largest Int.
+const two_to_53: Int = 1 << 53
+
+fn with_few_after(many: Int, few: Int) -> Counts<Int> {
+  Counts.of([Bin(Span.until(0, 10), many), Bin(Span.until(10, 110), few)])
+}
+
+test "rounding doesn't take an estimate outside the bounds" {
+  expect with_few_after(two_to_53 + 3, 2).estimate_count_in(Span.until(0, 109))
+    == F64(two_to_53 + 4)
+
+  // Here the bounds themselves round outward.
+  expect with_few_after(two_to_53 + 1, 2).estimate_rank_of(11) == F64(two_to_53 + 2)
+  expect with_few_after(two_to_53, 3).estimate_rank_of(109) == F64(two_to_53 + 2)
+  top = Int.max_value()
+  expect with_few_after(top - 2000, 2000).estimate_rank_of(109) == F64(top - 1023)
+}
+
+test "there's no estimate if no float is within the bounds" {
+  expect with_few_after(two_to_53, 0).estimate_rank_of(10) == F64(two_to_53)
+  expect with_few_after(each(two_to_53 + 1, Int.max_value()), 0).estimate_rank_of(10) is none
+}
+
+test "a huge count has an estimate within its bounds, if any float is" (
+  extra: u8,
+  few: SmallCount,
+) {
+  many = each(two_to_53 - 128, two_to_53 * 4, Int.max_value() - 1200) + extra
+  counts = with_few_after(many, few)
+  value = each(11, 60, 109)
+  bounds = counts.rank_of(value)
+  if counts.estimate_rank_of(value) is some(estimate) {
+    expect is_between(bounds, estimate)
+  } else {
+    for count in bounds.least..=bounds.most { expect F64(count).to_int() != count }
+  }
 }
