@@ -53,6 +53,8 @@ pub fn Counts.estimate_rank_of<T: Stepped>(self, value: T) -> F64? fails EdgeErr
 
 // An estimate for `value_at`. It's none if there's no such item, or it falls in an open-ended bin.
 pub fn Counts.estimate_value_at<T: Stepped>(self, rank: Int) -> T? {
+  claim if result is some(estimate) { @value_at(rank) is some(span) and span.has(estimate) }
+
   span = try @value_at(rank)
   estimate = last_value_where(try span.low(), try span.last(), value => @item_reaches(rank, value))
   is_unknown = @bins.any(bin => bin.span.has(estimate) and width_of(bin.span) is none)
@@ -62,6 +64,8 @@ pub fn Counts.estimate_value_at<T: Stepped>(self, rank: Int) -> T? {
 // An estimate for `median`. If the total is even, it's halfway between the two middle items'
 // estimates, rounded down to a value of the type.
 pub fn Counts.estimate_median<T: Stepped>(self) -> T? {
+  claim if result is some(estimate) { @median() is some(span) and span.has(estimate) }
+
   lower = try @estimate_value_at((@total - 1) / 2)
   upper = try @estimate_value_at(@total / 2)
   last_value_where(lower, upper, value => lower.width_through(value) <= value.width_through(upper))
@@ -81,12 +85,20 @@ fn Counts.item_reaches<T: Stepped>(self, rank: Int, value: T) -> Bool {
 
 // Bisects for the last value that passes a test, which `first` is taken to pass.
 fn last_value_where<T: Stepped>(first: T, last: T, passes: fn(T) -> Bool) -> T {
+  claim if first == first and last == last { result == first or first <= result <= last }
+
   var found = first, low = first.position(), high = last.position()
   while low < high {
     decreases high - low
+    invariant first.position() <= low and high <= last.position()
+    invariant if first == first and last == last { found == first or first <= found <= last }
 
     middle = high - (high - low) / 2
     value = T.at_position(middle) else panic("a Stepped type's positions have no gaps")
+    prove if first == first and last == last { first <= value <= last } by {
+      prove T.at_position(last.position()) == last
+    }
+
     if passes(value) {
       found = value
       low = middle

@@ -48,6 +48,7 @@ fn use_stepped<T: Stepped>(given: Given<T>) {
   _ = (Span.through(value, value), Span.above_through(value, value))
   _ = (Span.at_most(value), Span.above(value), range.last())
   _ = (counts.estimate_count_in(range), counts.estimate_rank_of(value))
+  _ = (counts.estimate_value_at(rank), counts.estimate_median())
 
   // These steps are here to have the laws proved for T.
   proof if value == value {
