@@ -5,6 +5,7 @@
 - **What makes a subgroup "known"?** We take the caller's word that its items were counted in the very bins that it names. If they may have come from another source's overlapping bin, the remainder's bounds don't hold, and the counts can't show that.
 - **Is a rank asked of a value, or a value of a rank?** Both are answered.
 - **What is the median of an even number of items?** Not every ordered type has an average, so any value from the lower middle item to the upper one counts. The bounds then hold under each of the usual conventions.
+- **Which estimate is wanted when the two middle items are in different bins?** The spec names no method. We go halfway between the two items' estimates, so that the median agrees with `estimate_value_at`. The textbook formula for grouped data would give the edge of a bin.
 
 ## Rules that must always hold
 1. No item is lost or made up. A total is the exact sum of its sources, in any order of addition.

@@ -85,6 +85,8 @@ Your project's `stet prove` and `stet release` then check those lines. They refu
 
 For a `Stepped` type, `estimate_count_in` and `estimate_rank_of` give an F64, and `estimate_value_at` and `estimate_median` give a value of the type. They suppose that each bin's items are spread evenly across it, and return none if they'd have to spread an open-ended bin's.
 
+Each item is estimated at the middle of its share of the room, and the median of an even total is halfway between the two middle items. That's the textbook formula for grouped data unless those two are in different bins. With 5 items in `until(0.0, 10.0)` and 5 in `until(10.0, 1000.0)`, they're at 9 and 109, so the estimate is 59 where that formula gives 10.
+
 Time depends on the number of bins, and not of items. With two million bins, a sum or a firm answer takes under half a second, and an estimated median about two seconds.
 
 ## What's proved

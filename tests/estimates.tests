@@ -52,7 +52,7 @@ test "an estimated rank is within the bounds, for any floats" (
   }
 }
 
-test "the estimated median agrees with the textbook formula for grouped data" {
+test "the estimated median is the textbook one, if the middle items share a bin" {
   marks = Counts.of([
     Bin(Span.until(0.0, 10.0), 5),
     Bin(Span.until(10.0, 20.0), 8),
@@ -60,6 +60,50 @@ test "the estimated median agrees with the textbook formula for grouped data" {
   ])
   textbook = 10.0 + (F64(marks.total) / 2.0 - 5.0) / 8.0 * 10.0
   expect marks.estimate_median() is some(median) and (median - textbook).abs() < 1e-12
+}
+
+fn is_near(estimate: F64?, expected: F64) -> Bool {
+  estimate is some(value) and (value - expected).abs() < 1e-9
+}
+
+test "the estimated median is halfway between middle items in different bins" {
+  // The textbook formula would give 10, the edge between them.
+  counts = Counts.of([Bin(Span.until(0.0, 10.0), 5), Bin(Span.until(10.0, 1000.0), 5)])
+  expect is_near(counts.estimate_value_at(4), 9.0) and is_near(counts.estimate_value_at(5), 109.0)
+  expect is_near(counts.estimate_median(), 59.0)
+}
+
+test "there's no estimated median if either middle item is in an open-ended bin" {
+  open = each(Span.below(0.0), Span.at_least(10.0))
+  expect Counts.of([Bin(Span.until(0.0, 10.0), 5), Bin(open, 5)]).estimate_median() is none
+}
+
+test "an estimated median of Ints is rounded down, on either side of zero" {
+  low = each(-9, -1, 2)
+  counts = Counts.of([Bin(Span.through(low, low), 1), Bin(Span.through(low + 3, low + 3), 1)])
+  expect counts.estimate_median() == low + 1
+}
+
+// Each row gives the gap before a bin, its width and its count.
+test "each item is estimated at the middle of its share of its bin" (
+  rows: List<(SmallCount, Edge, SmallCount)>,
+) {
+  var items = List<F64>(), grouped = List<Bin<F64>>(), edge = -20.0
+  for (gap, width, count) in rows.first_items(6) {
+    start = edge + F64(gap)
+    edge = start + F64(width)
+    grouped.push(Bin(Span.until(start, edge), count))
+    for at in 0..count {
+      items.push(start + F64(width) * (F64(at) + 0.5) / F64(count))
+    }
+  }
+
+  counts = Counts.of(grouped)
+  for rank, item in items { expect is_near(counts.estimate_value_at(rank), item) }
+  if not items.is_empty() {
+    median = (items[(items.size - 1) / 2] + items[items.size / 2]) / 2.0
+    expect is_near(counts.estimate_median(), median)
+  }
 }
 
 test "an estimated value draws on every bin that overlaps there" {
@@ -81,7 +125,10 @@ test "there's no estimate for an item that's missing, or in an open-ended bin" {
   expect mixed.estimate_value_at(64) == 64 and mixed.estimate_value_at(65) is none
 }
 
-test "evenly spread items are estimated exactly" (rows: List<(Edge, Edge, SmallCount)>) {
+test "evenly spread items are estimated exactly" (
+  rows: List<(Edge, Edge, SmallCount)>,
+  range: Shape,
+) {
   var items = List<Int>(), grouped = List<Bin<Int>>()
   for (a, b, per_value) in rows {
     for value in min(a, b)..=max(a, b) { items.grow_by(per_value, value) }
@@ -90,6 +137,8 @@ test "evenly spread items are estimated exactly" (rows: List<(Edge, Edge, SmallC
 
   counts = Counts.of(grouped)
   for rank, item in items.sorted() { expect counts.estimate_value_at(rank) == item }
+  in_range = items.count(item => span_of(range).has(item))
+  expect is_near(counts.estimate_count_in(span_of(range)), F64(in_range))
 }
 
 fn are_within_bounds<T: Stepped>(counts: Counts<T>, rank: Int) -> Bool {
