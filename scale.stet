@@ -34,7 +34,11 @@ pub trait Stepped: HasLeast {
 
   // How much room the values from this one through `last` take up, which only estimates ask.
   // A type whose values aren't evenly spaced has to replace this.
-  width_through(self, last: Self) -> F64 uses nothing { F64(last.position() - @position() + 1) }
+  width_through(self, last: Self) -> F64 uses nothing {
+    steps =
+      last.position().checked_sub(@position()) else return F64(last.position()) - F64(@position())
+    F64(steps) + 1.0
+  }
 }
 
 pub Text is HasLeast {

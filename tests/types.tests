@@ -63,3 +63,22 @@ test "a user's own type" {
   expect ages.count_in(Span<Age>.through(0, 17)).exact() == 2
   expect ages.estimate_median() == 20
 }
+
+data Serial { number: i128 }
+Serial is Ordered
+
+Serial is HasLeast, Stepped {
+  fn least() -> Serial { Serial { number: i128.min_value() } }
+  fn position(self) -> i128 { @number }
+  fn at_position(position: i128) -> Serial? { Serial { number: position } }
+}
+
+test "a user's type that has every position" {
+  (least, greatest) = (Serial.least(), Serial { number: i128.max_value() })
+  serials = Counts.of([Bin(Span.through(least, greatest), 2)])
+  expect serials.median() is some(span) and span.last() == greatest
+  expect serials.estimate_rank_of(Serial { number: 0 }) == 1.0
+  expect serials.estimate_value_at(0) is some(lower)
+    and F64(lower.number) / F64(least.number) > 0.49
+  expect serials.estimate_median() is some(median) and median.number.abs() < 1 << 80
+}
