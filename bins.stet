@@ -65,6 +65,7 @@ pub fn Counts.new() -> Counts<T> { Counts { bins: [], total: 0 } }
 
 // The bins may come in any order, overlap or leave gaps. Those with the same edges are added up.
 pub fn Counts.of(bins: [Bin<T>]) -> Counts<T> fails BinError | TooManyItems {
+  claim never panics
   claim succeeds
     == (bins.sum(bin => bin.count) <= Int.max_value()
       and every bin in bins { bin.count == 0 or bin.count > 0 and not bin.span.is_empty() })
@@ -84,6 +85,7 @@ pub fn Counts.of(bins: [Bin<T>]) -> Counts<T> fails BinError | TooManyItems {
 
 // The items of both, each still in the bin that its source gave.
 pub fn Counts.plus(self, other: Counts<T>) -> Counts<T> fails TooManyItems {
+  claim never panics
   claim fails == (@total + other.total > Int.max_value())
   claim if succeeds { result.total == @total + other.total }
   claim if succeeds {
@@ -100,6 +102,7 @@ pub fn Counts.plus(self, other: Counts<T>) -> Counts<T> fails TooManyItems {
 // it names, and not in another source's bins that overlap them, or the bounds of the rest won't
 // hold.
 pub fn Counts.minus(self, subgroup: Counts<T>) -> Counts<T> fails NotASubgroup<T> {
+  claim never panics
   claim succeeds == every part in subgroup.bins { part.count <= stated(@bins, part.span) }
   claim if succeeds { result.total == @total - subgroup.total }
   claim if succeeds {
@@ -149,12 +152,15 @@ fn Counts.find_bin(self, span: Span<T>) -> Int? {
 // Sorts occupied bins, and adds up those that have the same edges.
 fn merged<T: Ordered + Copy + Owned>(take bins: List<Bin<T>>) -> List<Bin<T>> {
   proved require every bin in bins { bin.count > 0 and not bin.span.is_empty() }
+  proved require bins.sum(bin => bin.count) <= Int.max_value()
+  claim never panics
   claim every bin in result { bin.count > 0 and not bin.span.is_empty() }
   claim is_in_order(result)
   claim result.sum(bin => bin.count) == (old bins).sum(bin => bin.count)
   claim every span: Span<T> { stated(result, span) == stated(old bins, span) }
 
   sort_by_edges(edit bins)
+  prove bins.sum(bin => bin.count) <= Int.max_value() and every bin in bins { bin.count > 0 }
   var distinct_bins = List<Bin<T>>()
   for at, bin in bins {
     invariant every kept in distinct_bins { kept.count > 0 and not kept.span.is_empty() }
@@ -162,6 +168,12 @@ fn merged<T: Ordered + Copy + Owned>(take bins: List<Bin<T>>) -> List<Bin<T>> {
     invariant if distinct_bins.last() is some(last) { at > 0 and last.span == bins[at - 1].span }
     invariant distinct_bins.sum(kept => kept.count) == bins[..at].sum(done => done.count)
     invariant every span: Span<T> { stated(distinct_bins, span) == stated(bins[..at], span) }
+
+    prove bins[at + 1..].sum(later => later.count) >= 0
+    prove bins[..at].sum(done => done.count) + bin.count <= bins.sum(each => each.count)
+    prove if distinct_bins.last() is some(last) {
+      last.count <= distinct_bins.sum(kept => kept.count)
+    }
 
     if edit distinct_bins.last() is some(last) and last.span == bin.span {
       last.count += bin.count

@@ -18,6 +18,7 @@ Bounds is Shown {
 
 // How many items are in the range.
 pub fn Counts.count_in(self, range: Span<T>) -> Bounds {
+  claim never panics
   claim result.least == @bins.sum(bin => if bin.span.is_within(range) { bin.count } else { 0 })
   claim result.most == @bins.sum(bin => if bin.span.overlaps(range) { bin.count } else { 0 })
 
@@ -29,6 +30,7 @@ pub fn Counts.count_in(self, range: Span<T>) -> Bounds {
 
 // How many items are below the value, which is its rank if ranks start from 0.
 pub fn Counts.rank_of(self, value: T) -> Bounds fails EdgeError {
+  claim never panics
   claim succeeds == (value == value)
   claim if succeeds { result.least == must_be_below(@bins, value) }
   claim if succeeds {
@@ -43,6 +45,7 @@ pub fn Counts.rank_of(self, value: T) -> Bounds fails EdgeError {
 // The values that the item at this rank could have, or none if there's no such item. The smallest
 // item has rank 0, and the largest has rank `total - 1`.
 pub fn Counts.value_at(self, rank: Int) -> Span<T>? {
+  claim never panics
   claim (result is not none) == (0 <= rank < @total)
 
   if 0 <= rank < @total { @values_between_ranks(rank, rank) } else { none }
@@ -51,6 +54,7 @@ pub fn Counts.value_at(self, rank: Int) -> Span<T>? {
 // The values that the median could have, or none if there are no items. If the total is even, any
 // value from the lower middle item to the upper one is a median, so this covers their average too.
 pub fn Counts.median(self) -> Span<T>? {
+  claim never panics
   claim (result is not none) == (@total > 0)
 
   if @total > 0 { @values_between_ranks((@total - 1) / 2, @total / 2) } else { none }
@@ -59,6 +63,7 @@ pub fn Counts.median(self) -> Span<T>? {
 // From the lowest value that the item at `first` could have to the highest for the one at `last`.
 fn Counts.values_between_ranks(self, first: Int, last: Int) -> Span<T> {
   proved require 0 <= first <= last < @total
+  claim never panics
   claim every value: T {
     (result.start <= value) == (first < could_be_at_most(@bins, value))
   }
@@ -73,6 +78,7 @@ fn Counts.values_between_ranks(self, first: Int, last: Int) -> Span<T> {
 
   lowest = span_by_start(@bins, first)
   highest = span_by_end(@bins, last)
+  prove highest.ends_after(lowest.start)
   lowest.to_end_of(highest)
 }
 
@@ -161,11 +167,14 @@ proof fn counted_from_the_front<T: Ordered + Copy + Owned>(
 // The index of the bin that holds an item, if items are numbered from 0 through the list.
 fn find_item<T: Ordered + Copy + Owned>(bins: [Bin<T>], rank: Int) -> Int {
   proved require is_rank_in(bins, rank)
+  claim never panics
   claim 0 <= result < bins.size
   claim bins[..result].sum(bin => bin.count) <= rank < bins[..result + 1].sum(bin => bin.count)
 
   var passed = 0
   for at, bin in bins {
+    invariant passed == bins[..at].sum(done => done.count) and 0 <= passed <= rank
+
     if rank - passed < bin.count { return at }
     passed += bin.count
   }
@@ -174,6 +183,14 @@ fn find_item<T: Ordered + Copy + Owned>(bins: [Bin<T>], rank: Int) -> Int {
 }
 
 fn Counts.items_where(self, is_counted: fn(Span<T>) -> Bool) -> Int {
+  prove every done in 0..=@bins.size {
+    0 <= @bins[..done].sum(bin => if is_counted(bin.span) { bin.count } else { 0 }) <= @total
+  } by {
+    prove @bins[done..].sum(bin => bin.count) >= 0
+    prove @bins[..done].sum(bin => if is_counted(bin.span) { bin.count } else { 0 })
+      <= @bins[..done].sum(bin => bin.count)
+  }
+
   @bins.sum(bin => if is_counted(bin.span) { bin.count } else { 0 })
 }
 

@@ -116,7 +116,7 @@ fn Span.without_start<T: Stepped>(self) -> Span<T> {
 
 // From this span's low edge to the other's high edge.
 internal fn Span.to_end_of(self, other: Span<T>) -> Span<T> {
-  proved require other.ends_after(@start)
+  require other.ends_after(@start)
 
   Span { ..self, end: other.end, ceiling: other.ceiling }
 }
