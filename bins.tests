@@ -76,3 +76,34 @@ test "a subgroup can't be larger than its bin, even if other bins overlap that" 
     ..,
   }
 }
+
+fn refusal_of(bins: [Bin<Int>], subgroup: [Bin<Int>]) -> Text {
+  _ = Counts.of(bins).minus(Counts.of(subgroup)) catch e { return "{e}" }
+  "nothing was refused"
+}
+
+test "a refusal says which bin is at fault, and why" {
+  teens = Span.until(13, 20)
+  three = Bin(teens, 3)
+  expect refusal_of([three, Bin(teens, -1)], []) == "the bin at index 1 has a negative count"
+  expect refusal_of([Bin(Span.until(5, 5), 1)], [])
+    == "the bin at index 0 has items, but no value fits in it"
+  expect refusal_of([three, Bin(teens, Int.max_value())], []) == "the total is too large for an Int"
+  expect refusal_of([three], [Bin(teens, 4)])
+    == `the subgroup has 4 items in "13 to under 20", but the whole has only 3`
+  expect refusal_of([three], [Bin(Span.below(20), 1)])
+    == `no occupied bin has the same edges as the subgroup's "under 20"`
+}
+
+test "an open end and an edge at the end of the type make different bins" {
+  spans = [
+    Span<u8>.below(18),
+    Span<u8>.until(0, 18),
+    Span<u8>.through(18, 255),
+    Span<u8>.at_least(18),
+  ]
+  grouped = spans.map(span => Bin(span, 1))
+  expect Counts.of(grouped.reversed()).bins == grouped
+  expect Counts.of(grouped[0..1]).minus(Counts.of(grouped[1..2])) fails NotASubgroup { held: 0, .. }
+  expect Counts.of(grouped[2..3]).minus(Counts.of(grouped[3..4])) fails NotASubgroup { held: 0, .. }
+}

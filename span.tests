@@ -82,3 +82,9 @@ test "each form reads and prints by its own edges, even at the ends of the type"
   expect read(Span.at_most(0)) == (none, 0, 1, "under 1")
   expect read(Span.at_most(255)) == (none, 255, none, "any value")
 }
+
+expect "{EdgeError.reversed}" == "a span's low edge is above its high edge"
+expect "{EdgeError.not_a_number}" == "NaN has no place in the order of values"
+
+// The first parts alone would put these in order.
+expect Span.until((0, F64.nan()), (1, 0.0)) fails :not_a_number
