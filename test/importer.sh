@@ -1,6 +1,7 @@
 #!/bin/sh
-# An importer's `stet prove` proves some of the package's claims again, for its own types and with
-# none of the proofs that are saved here. This checks that it passes for each kind of edge.
+# If an importer has a Stepped type of its own, its `stet prove` proves some of the package's claims
+# again, for all the edges that it uses and with none of the proofs that are saved here. This checks
+# that it passes for each kind of edge.
 set -eu
 
 package=$PWD
@@ -10,10 +11,17 @@ stet new "$work/user" tool empty > /dev/null
 cd "$work/user"
 stet add "$package" local/bins > /dev/null
 
-cat > src/main.stet <<'END'
-import local/bins { Bin, Counts, Span, Stepped }
+cat > generic.txt <<'END'
+import local/bins { Bin, Counts, HasLeast, Span, Stepped }
 
 type Mills = Decimal(3)
+type Age = Int where 0 <= it <= 120
+
+Age is HasLeast, Stepped {
+  fn least() -> Age { 0 }
+  fn position(self) -> i128 { self }
+  fn at_position(position: i128) -> Age? { Age.of(position) }
+}
 
 fn use_ordered<T: Ordered + Copy + Owned>(low: T, high: T) {
   counts = Counts.of([Bin(Span.until(low, high), 7), Bin(Span.at_least(high), 1)])
@@ -27,16 +35,18 @@ fn use_stepped<T: Stepped>(low: T, high: T) {
   _ = (counts.estimate_median(), counts.estimate_rank_of(low))
   _ = (Span.at_most(high), Span.above_through(low, high))
 }
-
-fn main() {
-  use_stepped<i8>(1, 2)
-  use_stepped<F64>(1.0, 2.0)
-  use_stepped<F32>(1.0, 2.0)
-  use_stepped<Mills>(1, 2)
-  use_stepped(1s, 2s)
-  use_ordered<Text>("a", "b")
-  use_ordered((1, 0.0), (2, 0.0))
-}
 END
 
-stet prove
+prove_with() {
+  echo "Proving with $1"
+  { cat generic.txt; echo "fn main() { $1 }"; } > src/main.stet
+  stet prove > report.txt 2>&1 || { cat report.txt; exit 1; }
+  grep '^Proved' report.txt || { echo "It had no claims to prove."; exit 1; }
+}
+
+prove_with 'use_stepped<Age>(1, 2); use_stepped<Mills>(1, 2); use_stepped(1s, 2s)'
+prove_with 'use_stepped<F64>(1.0, 2.0); use_stepped<F32>(1.0, 2.0)'
+
+# This leaves `use_stepped` unused, so it's proved from the trait's claims alone.
+prove_with 'use_ordered<Text>("a", "b")'
+prove_with 'use_ordered((1, 0.0), (2, 0.0))'
