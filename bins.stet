@@ -169,11 +169,9 @@ fn merged<T: Ordered + Copy + Owned>(take bins: List<Bin<T>>) -> List<Bin<T>> {
     invariant distinct_bins.sum(kept => kept.count) == bins[..at].sum(done => done.count)
     invariant every span: Span<T> { stated(distinct_bins, span) == stated(bins[..at], span) }
 
+    // No bin's count can overflow, since each is part of the total.
     prove bins[at + 1..].sum(later => later.count) >= 0
     prove bins[..at].sum(done => done.count) + bin.count <= bins.sum(each => each.count)
-    prove if distinct_bins.last() is some(last) {
-      last.count <= distinct_bins.sum(kept => kept.count)
-    }
 
     if edit distinct_bins.last() is some(last) and last.span == bin.span {
       last.count += bin.count
@@ -216,6 +214,7 @@ fn sort_by_edges<T: Ordered + Copy + Owned>(edit bins: List<Bin<T>>) {
       }
     }
   } by {
+    // Importers with float edges need these too.
     spans.sorts_before_is_total(a.span, b.span)
     spans.sorts_before_is_transitive(b.span, a.span, c.span)
   }

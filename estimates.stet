@@ -91,13 +91,9 @@ fn last_value_where<T: Stepped>(first: T, last: T, passes: fn(T) -> Bool) -> T {
   while low < high {
     decreases high - low
     invariant first.position() <= low and high <= last.position()
-    invariant if first == first and last == last { found == first or first <= found <= last }
 
     middle = max(low / 2 + high / 2, low + 1)  // `high - low` may not fit.
     value = T.at_position(middle) else panic("a Stepped type's positions have no gaps")
-    prove if first == first and last == last { first <= value <= last } by {
-      prove T.at_position(last.position()) == last
-    }
 
     if passes(value) {
       found = value

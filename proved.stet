@@ -232,10 +232,7 @@ proof fn equal_if_same_statements<T: HasLeast>(a: Counts<T>, b: Counts<T>) {
   claim a == b
 
   prove every bin in a.bins { b.bins.has(bin) } by { listed_if_stated(a, bin) }
-  prove every bin in b.bins { a.bins.has(bin) } by {
-    listed_if_stated(b, bin)
-    listed_if_stated(a, bin)
-  }
+  prove every bin in b.bins { a.bins.has(bin) } by { listed_if_stated(b, bin) }
 
   equal_if_same_bins(a.bins, b.bins)
 }
@@ -247,9 +244,8 @@ proof fn equal_if_same_bins<T: HasLeast>(a: [Bin<T>], b: [Bin<T>]) {
   claim a == b
 
   if a.size > 0 and b.size > 0 {
-    prove b.has(a[0]) and a.has(b[0])
+    // Each list starts with the lowest bin, and the rest follows by induction.
     prove a[0] == b[0]
-    prove every at in 1..a.size { a[at] != b[0] and b.has(a[at]) }
     prove every at in 1..b.size { b[at] != a[0] and a.has(b[at]) }
     equal_if_same_bins(a[1..], b[1..])
   }

@@ -78,7 +78,6 @@ fn Counts.values_between_ranks(self, first: Int, last: Int) -> Span<T> {
 
   lowest = span_by_start(@bins, first)
   highest = span_by_end(@bins, last)
-  prove highest.ends_after(lowest.start)
   lowest.to_end_of(highest)
 }
 
@@ -95,8 +94,6 @@ fn span_by_start<T: Ordered + Copy + Owned>(bins: [Bin<T>], rank: Int) -> Span<T
 
   at = find_item(bins, rank)
   prove every bin in bins[at..] { bin.span.ends_after(bins[at].span.start) }
-  prove must_be_below(bins[at..], bins[at].span.start) == 0
-  prove must_be_below(bins[..at], bins[at].span.start) <= rank
   proof counted_from_the_front(bins, at, rank, span => span.low() is none)
   bins[at].span
 }
@@ -153,15 +150,6 @@ proof fn counted_from_the_front<T: Ordered + Copy + Owned>(
 
   claim passes(bins[at].span)
     == (rank < bins.sum(bin => if passes(bin.span) { bin.count } else { 0 }))
-
-  if passes(bins[at].span) {
-    prove every bin in bins[..at + 1] { passes(bin.span) }
-    prove bins[..at + 1].sum(bin => if passes(bin.span) { bin.count } else { 0 }) > rank
-  } else {
-    prove every bin in bins[at..] { not passes(bin.span) }
-    prove bins[at..].sum(bin => if passes(bin.span) { bin.count } else { 0 }) == 0
-    prove bins[..at].sum(bin => if passes(bin.span) { bin.count } else { 0 }) <= rank
-  }
 }
 
 // The index of the bin that holds an item, if items are numbered from 0 through the list.

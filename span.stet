@@ -126,6 +126,7 @@ fn next_value<T: Stepped>(value: T) -> T? {
   claim every other: T { (value < other) == (result is some(next) and next <= other) }
   claim if result is some(next) { value < next }
 
+  // Importers need this step for code that's generic.
   prove T.at_position(value.position()) == value
   T.at_position(try value.position().checked_add(1))
 }
@@ -151,7 +152,6 @@ pub fn Span.last<T: Stepped>(self) -> T? {
   claim (result is none) == (@is_empty() or @is_open_above())
 
   end = @end else return @ceiling
-  prove T.at_position(@start.position()) == @start and T.at_position(end.position()) == end
   if @is_empty() { none } else { T.at_position(end.position() - 1) }
 }
 
