@@ -6,6 +6,7 @@
 - **Is a rank asked of a value, or a value of a rank?** Both are answered.
 - **What is the median of an even number of items?** Not every ordered type has an average, so any value from the lower middle item to the upper one counts. The bounds then hold under each of the usual conventions.
 - **Which estimate is wanted when the two middle items are in different bins?** The spec names no method. We go halfway between the two items' estimates, so that the median agrees with `estimate_value_at`. The textbook formula for grouped data would give the edge of a bin.
+- **Should a count that no F64 can hold have an estimate?** For exactly 2^53 + 1 items, every F64 is outside the bounds. We keep rule 7, and give none.
 
 ## Rules that must always hold
 1. No item is lost or made up. A total is the exact sum of its sources, in any order of addition.
@@ -15,6 +16,8 @@
 5. The bounds are the tightest there are. Some placement of the items reaches each.
 6. A count is called exact when no occupied bin straddles an end of the range, and only then.
 7. An estimate is given only when it's asked for, and is never outside the firm bounds.
+8. A span's `low()`, `last()`, `high()` and text describe the values that it has.
+9. A `Stepped` type's values are numbered in order, with no gaps.
 
 ## Other rules
 - A bin with no items is the same as no bin. It isn't listed, and a subgroup's needn't match anything.
@@ -25,5 +28,5 @@
 - A span with no low edge prints as "any value" if it reaches the type's greatest value, as u8's `at_most(255)` does.
 - A range may be empty, as `until(5, 5)` is, and then holds exactly 0 items.
 - A bin of floats whose width is infinite as an F64 has no estimates, like an open-ended one.
-- Past 2^53 items, an estimated count or rank is moved to the nearest F64 within its bounds. If there is none, as for exactly 2^53 + 1 items, there's no estimate.
+- Past 2^53 items, an estimated count or rank is moved to the nearest F64 within its bounds.
 - An estimated value is rounded down to a value of the type, so a median of Ints is whole. Use F64 edges to get a fraction.

@@ -83,7 +83,7 @@ Your project's `stet prove` and `stet release` then check those lines. They refu
 
 **A subgroup's items must have been counted in the very bins that it names.** If they might have come from another source's overlapping bin, the bounds of the rest don't hold, and `minus` can't tell.
 
-For a `Stepped` type, `estimate_count_in` and `estimate_rank_of` give an F64, and `estimate_value_at` and `estimate_median` give a value of the type. They suppose that each bin's items are spread evenly across it, and return none if they'd have to spread an open-ended bin's.
+For a `Stepped` type, `estimate_count_in` and `estimate_rank_of` give an F64, and `estimate_value_at` and `estimate_median` give a value of the type. They suppose that each bin's items are spread evenly across it, and return none if they'd have to spread an open-ended bin's. Past 2^53 items, a count also has no estimate if no F64 lies within its bounds.
 
 Each item is estimated at the middle of its share of the room, and the median of an even total is halfway between the two middle items. That's the textbook formula for grouped data unless those two are in different bins. With 5 items in `until(0.0, 10.0)` and 5 in `until(10.0, 1000.0)`, they're at 9 and 109, so the estimate is 59 where that formula gives 10.
 
@@ -91,18 +91,29 @@ Time depends on the number of bins, and not of items. With two million bins, a s
 
 ## What's proved
 
-These are proved for bins of Int, u8, F64, `Decimal(2)`, Date and Text, and for calls that return.
+These are proved for bins of Int, u8, F64, `Decimal(2)`, Date and Text, wherever the type has the call. They're about the calls that return.
 
-- Each way of writing a span has just the values in the table above.
+- Each way of writing a span has just the values in the table above, and it's refused only for reversed edges or a NaN.
+- A span's `low()`, `last()` and `high()` describe the values that it has. An included edge reads back as it was given, as does the high edge of `until` or `below`, and an open end reads as none.
 - A sum's total, and its count for each pair of edges, are exactly its sources' added up. Swapping or regrouping the sources gives an equal sum. It's refused only if the total doesn't fit.
 - Subtracting takes exactly the subgroup's counts from the bins with the same edges. It's refused exactly when those don't hold enough.
 - Wherever the items lie in their bins, the true count, rank, value at a rank and median are within the answer.
 - Some placement of the items reaches each bound of a count or a rank, and each value in the span from `value_at` or `median`.
+- That span has no `low()`, or no `last()`, just when the bins that are open at that end hold enough items to reach its rank.
 - A count is exact if, and only if, no occupied bin has values both inside and outside the range.
+- If there's an estimated value or median, it's within the firm span.
+- `of`, `plus`, `minus`, `count_in`, `rank_of`, `value_at` and `median` never panic.
+
+For every type that comes with the traits, `least` is proved to be its least value, and a `Stepped` one's positions to be in order, with no gaps. Of the Decimals, that's only proved here for `Decimal(2)`. A type of your own is proved in your project.
+
+## What's checked at run time
+
+- An estimated count or rank is checked against its exact bounds on every call, and it's proved that no other is returned. Below 2^53 items, it's also proved that this check drops no number.
+- Making or reading a span, and estimating, keep any checks for overflow that the compiler can't rule out.
 
 ## What's only tested
 
-- The other types. They run the same code, apart from how their values are numbered.
-- The estimates, and that they stay within the firm bounds.
-- Printing, a span's `low`, `high` and `last`, and the details in a failure.
-- That no call panics. Overflows and indexes that aren't proved safe are checked at run time.
+- The firm answers for other types, which run the same code. Those for i8, u64, F32 and a user's type are compared with a model of all placements, as are those for Int, u8, F64, `Decimal(2)` and Date, with bins at each type's least and greatest values.
+- Where an estimate falls within its bounds, and when there is none.
+- Printing, the order in which bins are listed, and the details in a failure.
+- That an importer's `stet prove` refuses an unsound type, and passes for the usual kinds of edge.
