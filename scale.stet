@@ -32,13 +32,9 @@ pub trait Stepped: HasLeast {
         or (every value: Self { value != value or value.position() > position })
     }
 
-  // How much room the values from this one through `last` take up, which only estimates ask.
-  // A type whose values aren't evenly spaced has to replace this.
-  width_through(self, last: Self) -> F64 uses nothing {
-    steps =
-      last.position().checked_sub(@position()) else return F64(last.position()) - F64(@position())
-    F64(steps) + 1.0
-  }
+  // How much room the values from this one through `last` take up, which only estimates ask. It has
+  // no default, since positions don't show whether a type's values are evenly spaced.
+  width_through(self, last: Self) -> F64 uses nothing
 }
 
 pub Text is HasLeast {
