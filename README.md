@@ -63,10 +63,13 @@ Age is HasLeast, Stepped {
   fn least() -> Age { 0 }
   fn position(self) -> i128 { self }
   fn at_position(position: i128) -> Age? { Age.of(position) }
+  fn width_through(self, last: Age) -> F64 { @steps_through(last) }
 }
 ```
 
-Your project's `stet prove` and `stet release` then check those lines. They refuse a type if `least` isn't its least value, or if its positions are out of order, skip a number or don't lead back to their values. `stet run` and `stet build` don't check that.
+`width_through` is the room that a run of values takes up, which only estimates use. `steps_through` counts the values, so it's right if they're evenly spaced. Floats aren't, so a type of floats says `F64.width_through(self, last)`.
+
+Your project's `stet prove` and `stet release` check the other three lines. They refuse a type if `least` isn't its least value, or if its positions are out of order, skip a number or don't lead back to their values. `stet run` and `stet build` don't check that.
 
 ## Counts
 

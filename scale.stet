@@ -37,6 +37,13 @@ pub trait Stepped: HasLeast {
   width_through(self, last: Self) -> F64 uses nothing
 }
 
+// The number of values from this one through `last`, which is the width if they're evenly spaced.
+pub fn Stepped.steps_through(self, last: Self) -> F64 {
+  steps =
+    last.position().checked_sub(@position()) else return F64(last.position()) - F64(@position())
+  F64(steps) + 1.0
+}
+
 pub Text is HasLeast {
   fn least() -> Text { "" }
 }
@@ -57,48 +64,56 @@ pub Int is HasLeast, Stepped {
   fn least() -> Int { Int.min_value() }
   fn position(self) -> i128 { self }
   fn at_position(position: i128) -> Int? { Int.of(position) }
+  fn width_through(self, last: Int) -> F64 { @steps_through(last) }
 }
 
 pub i8 is HasLeast, Stepped {
   fn least() -> i8 { i8.min_value() }
   fn position(self) -> i128 { self }
   fn at_position(position: i128) -> i8? { i8.of(position) }
+  fn width_through(self, last: i8) -> F64 { @steps_through(last) }
 }
 
 pub i16 is HasLeast, Stepped {
   fn least() -> i16 { i16.min_value() }
   fn position(self) -> i128 { self }
   fn at_position(position: i128) -> i16? { i16.of(position) }
+  fn width_through(self, last: i16) -> F64 { @steps_through(last) }
 }
 
 pub i32 is HasLeast, Stepped {
   fn least() -> i32 { i32.min_value() }
   fn position(self) -> i128 { self }
   fn at_position(position: i128) -> i32? { i32.of(position) }
+  fn width_through(self, last: i32) -> F64 { @steps_through(last) }
 }
 
 pub u8 is HasLeast, Stepped {
   fn least() -> u8 { 0 }
   fn position(self) -> i128 { self }
   fn at_position(position: i128) -> u8? { u8.of(position) }
+  fn width_through(self, last: u8) -> F64 { @steps_through(last) }
 }
 
 pub u16 is HasLeast, Stepped {
   fn least() -> u16 { 0 }
   fn position(self) -> i128 { self }
   fn at_position(position: i128) -> u16? { u16.of(position) }
+  fn width_through(self, last: u16) -> F64 { @steps_through(last) }
 }
 
 pub u32 is HasLeast, Stepped {
   fn least() -> u32 { 0 }
   fn position(self) -> i128 { self }
   fn at_position(position: i128) -> u32? { u32.of(position) }
+  fn width_through(self, last: u32) -> F64 { @steps_through(last) }
 }
 
 pub u64 is HasLeast, Stepped {
   fn least() -> u64 { 0 }
   fn position(self) -> i128 { self }
   fn at_position(position: i128) -> u64? { u64.of(position) }
+  fn width_through(self, last: u64) -> F64 { @steps_through(last) }
 }
 
 every Decimal is HasLeast {
@@ -108,24 +123,28 @@ every Decimal is HasLeast {
 every Decimal is Stepped {
   fn position(self) -> i128 { @units }
   fn at_position(position: i128) -> Self? { Self.units(try Int.of(position)) }
+  fn width_through(self, last: Self) -> F64 { @steps_through(last) }
 }
 
 pub Date is HasLeast, Stepped {
   fn least() -> Date { Date { year: 0, month: 1, day: 1 } }
   fn position(self) -> i128 { @day_number() }
   fn at_position(position: i128) -> Date? { Date.from_day_number(try DayNumber.of(position)) }
+  fn width_through(self, last: Date) -> F64 { @steps_through(last) }
 }
 
 pub Moment is HasLeast, Stepped {
   fn least() -> Moment { Moment.epoch() - (1 << 59) * 1us }
   fn position(self) -> i128 { @micros() }
   fn at_position(position: i128) -> Moment? { Moment.checked_from_micros(try Int.of(position)) }
+  fn width_through(self, last: Moment) -> F64 { @steps_through(last) }
 }
 
 pub Duration is HasLeast, Stepped {
   fn least() -> Duration { -(1 << 60) * 1us }
   fn position(self) -> i128 { @micros() }
   fn at_position(position: i128) -> Duration? { Duration.checked_from_micros(try Int.of(position)) }
+  fn width_through(self, last: Duration) -> F64 { @steps_through(last) }
 }
 
 // A float's bits count up from zero to infinity. Zero and minus zero share a position.

@@ -37,3 +37,18 @@ test "floats have one zero, and end at infinity" {
 }
 
 expect F64.at_position(i128.min_value()) is none and F32.at_position(i128.min_value()) is none
+
+fn has_unit_steps<T: Stepped>() -> Bool {
+  first = T.least()
+  last = T.at_position(first.position() + 99) else return false
+  first.width_through(first) == 1.0 and first.width_through(last) == 100.0
+}
+
+test "each value of an evenly spaced type takes up one unit of room" {
+  expect has_unit_steps<Int>() and has_unit_steps<i8>()
+  expect has_unit_steps<i16>() and has_unit_steps<i32>()
+  expect has_unit_steps<u8>() and has_unit_steps<u16>()
+  expect has_unit_steps<u32>() and has_unit_steps<u64>()
+  expect has_unit_steps<Usd>() and has_unit_steps<Date>()
+  expect has_unit_steps<Moment>() and has_unit_steps<Duration>()
+}

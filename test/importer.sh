@@ -21,6 +21,7 @@ Age is HasLeast, Stepped {
   fn least() -> Age { 0 }
   fn position(self) -> i128 { self }
   fn at_position(position: i128) -> Age? { Age.of(position) }
+  fn width_through(self, last: Age) -> F64 { @steps_through(last) }
 }
 
 fn use_ordered<T: Ordered + Copy + Owned>(low: T, high: T) {

@@ -21,6 +21,7 @@ Age is HasLeast, Stepped {
   fn least() -> Age { $1 }
   fn position(self) -> i128 { $2 }
   fn at_position(position: i128) -> Age? { $3 }
+  fn width_through(self, last: Age) -> F64 { @steps_through(last) }
 }
 
 fn main() {

@@ -170,6 +170,7 @@ Stars is HasLeast, Stepped {
   fn least() -> Stars { 1 }
   fn position(self) -> i128 { self }
   fn at_position(position: i128) -> Stars? { Stars.of(position) }
+  fn width_through(self, last: Stars) -> F64 { @steps_through(last) }
 }
 
 test "money, dates and a user's type agree with all placements" (items: Items, range: Form) {

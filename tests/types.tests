@@ -56,6 +56,7 @@ Age is HasLeast, Stepped {
   fn least() -> Age { 0 }
   fn position(self) -> i128 { self }
   fn at_position(position: i128) -> Age? { Age.of(position) }
+  fn width_through(self, last: Age) -> F64 { @steps_through(last) }
 }
 
 test "a user's own type" {
@@ -71,6 +72,7 @@ Serial is HasLeast, Stepped {
   fn least() -> Serial { Serial { number: i128.min_value() } }
   fn position(self) -> i128 { @number }
   fn at_position(position: i128) -> Serial? { Serial { number: position } }
+  fn width_through(self, last: Serial) -> F64 { @steps_through(last) }
 }
 
 test "a user's type that has every position" {
