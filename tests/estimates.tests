@@ -204,3 +204,21 @@ test "a huge count has an estimate within its bounds, if any float is" (
     for count in bounds.least..=bounds.most { expect F64(count).to_int() != count }
   }
 }
+
+test "an item that falls exactly on a value is estimated there" {
+  // These are 2 apart, from 1 to 99.
+  expect Counts.of([Bin(Span.until(0, 100), 50)]).estimate_value_at(3) == 7
+
+  // Of the 77, 38.5 are under 55.
+  ages = Counts.of([
+    Bin(Span.until(0, 100), 50),
+    Bin(Span.until(0, 10), 11),
+    Bin(Span.at_least(100), 16),
+  ])
+  expect ages.estimate_median() == 55
+}
+
+test "a whole number of items is estimated as that number" {
+  value = each(7, 29)
+  expect Counts.of([Bin(Span.until(0, 100), 100)]).estimate_rank_of(value) == F64(value)
+}
