@@ -3,14 +3,19 @@
 
 part of bins
 
+// Parts of items are counted in units, and an item has this many. Each bin's share is rounded down
+// to a whole unit, so shares that add up to just an item's middle are never taken for more. In
+// floats they could be, and that item's estimate would be a whole step too low.
+const units_per_item: i128 = 1 << 63
+
 // An estimate for `count_in`.
 pub fn Counts.estimate_count_in<T: Stepped>(self, range: Span<T>) -> F64? {
   claim if result is some(estimate) { @count_in(range).allows(estimate) }
 
   bounds = @count_in(range)
-  var from_cut_bins = 0.0
-  for bin in @bins { from_cut_bins += try bin.estimate_cut_by(range) }
-  bounds.nearest_float(F64(bounds.least) + from_cut_bins)
+  var units = bounds.least * units_per_item
+  for bin in @bins { units += try bin.units_cut_by(range) }
+  bounds.nearest_float(F64(units) / F64(units_per_item))
 }
 
 // Past 2^53 items, rounding can take a guess outside the bounds, and there may be no float inside.
@@ -78,9 +83,9 @@ fn Counts.item_reaches<T: Stepped>(self, rank: Int, value: T) -> Bool {
 
   // An open-ended bin that the value cuts is left out. That can only move an estimate that ends up
   // in such a bin, and the caller drops those.
-  var from_cut_bins = 0.0
-  for bin in @bins { from_cut_bins += bin.estimate_cut_by(below) else 0.0 }
-  from_cut_bins <= F64(rank - @items_where(span => span.is_within(below))) + 0.5
+  var units = @items_where(span => span.is_within(below)) * units_per_item
+  for bin in @bins { units += bin.units_cut_by(below) else 0 }
+  units <= rank * units_per_item + units_per_item / 2
 }
 
 // Bisects for the last value that passes a test, which `first` is taken to pass.
@@ -107,13 +112,35 @@ fn last_value_where<T: Stepped>(first: T, last: T, passes: fn(T) -> Bool) -> T {
 }
 
 // The range's share of the bin's items if it cuts through the bin, and 0 if it doesn't.
-fn Bin.estimate_cut_by<T: Stepped>(self, range: Span<T>) -> F64? {
-  if @span.is_within(range) or not @span.overlaps(range) { return 0.0 }
+fn Bin.units_cut_by<T: Stepped>(self, range: Span<T>) -> i128? {
+  if @span.is_within(range) or not @span.overlaps(range) { return 0 }
   bin_width = try width_of(@span)
   bin_last = try @span.last()
   first = if @span.start < range.start { range.start } else { @span.start }
   last = if range.last() is some(edge) and edge < bin_last { edge } else { bin_last }
-  F64(@count) * (first.width_through(last) / bin_width)
+  units_in_share(@count, first.width_through(last), bin_width)
+}
+
+// `count * part / whole` items, rounded down just once.
+fn units_in_share(count: Int, part: F64, whole: F64) -> i128 {
+  if part == 0.0 { return 0 }
+  if part >= whole { return count * units_per_item }  // Rounded widths can be out of order.
+
+  (part_digits, part_power) = in_binary(part)
+  (whole_digits, whole_power) = in_binary(whole)
+
+  // This is long division, since the product times `units_per_item` may not fit.
+  product = count * part_digits
+  items = product / whole_digits
+  rest = (product - items * whole_digits) * units_per_item / whole_digits
+  (items * units_per_item + rest) >> min(whole_power - part_power, 127)
+}
+
+// Splits a width into 53 binary digits, and the power of two that they're multiplied by.
+fn in_binary(width: F64) -> (i128, Int) {
+  (fraction, power) = width.frexp()
+  digits = fraction.ldexp(53).to_int() else panic("a part of a finite width is finite")
+  (digits, power - 53)
 }
 
 // Returns none for a span that's open-ended, or as good as that, with a float's infinite width.
