@@ -73,6 +73,7 @@ pub proof fn count_bounds_are_firm<T: HasLeast>(
 ) {
   require truth.fits(counts)
   claim counts.count_in(range).least <= truth.count_in(range) <= counts.count_in(range).most
+  claim if counts.count_in(range).exact() is some(count) { count == truth.count_in(range) }
 }
 
 pub proof fn least_count_is_reached<T: HasLeast>(counts: Counts<T>, range: Span<T>) {
@@ -119,6 +120,7 @@ pub spec fn Placement.has_median(self, value: T) -> Bool {
 pub proof fn rank_bounds_are_firm<T: HasLeast>(counts: Counts<T>, value: T, truth: Placement<T>) {
   require truth.fits(counts), value == value
   claim counts.rank_of(value).least <= truth.count_below(value) <= counts.rank_of(value).most
+  claim if counts.rank_of(value).exact() is some(rank) { rank == truth.count_below(value) }
 }
 
 pub proof fn rank_bounds_are_reached<T: HasLeast>(counts: Counts<T>, value: T) {
