@@ -86,11 +86,14 @@ Your project's `stet prove` and `stet release` check the other three lines. They
 
 **A subgroup's items must have been counted in the very bins that it names.** If they might have come from another source's overlapping bin, the bounds of the rest don't hold, and `minus` can't tell.
 
-For a `Stepped` type, `estimate_count_in` and `estimate_rank_of` give an F64, and `estimate_value_at` and `estimate_median` give a value of the type. They suppose that each bin's items are spread evenly across it, and return none if they'd have to spread an open-ended bin's. Past 2^53 items, a count also has no estimate if no F64 lies within its bounds.
+For a `Stepped` type, `estimate_count_in` and `estimate_rank_of` give an F64, and `estimate_value_at` and `estimate_median` give a value of the type. They suppose that each bin's items are spread evenly across it, so they return none if the range cuts an open-ended bin, or if the value falls in one. Past 2^53 items, a count also has no estimate if no F64 lies within its bounds.
 
-Each item is estimated at the middle of its share of the room, and the median of an even total is halfway between the two middle items. That's the textbook formula for grouped data unless those two are in different bins. With 5 items in `until(0.0, 10.0)` and 5 in `until(10.0, 1000.0)`, they're at 9 and 109, so the estimate is 59 where that formula gives 10.
+Each item is estimated at the middle of its share of the room, and the median of an even total is halfway between the two middle items. That's the textbook formula for grouped data, except in two cases:
 
-Time depends on the number of bins, and not of items. With two million bins, a sum or a firm answer takes under half a second, and an estimated median about two seconds.
+- The middle items are in different bins. With 5 items in `until(0.0, 10.0)` and 5 in `until(10.0, 1000.0)`, they're at 9 and 109, so the estimate is 59 where that formula gives 10.
+- The values aren't floats. Each middle item is rounded down, and then so is the point between them, so the median can be a step lower. With 100 items in `until(20, 30)`, they're at 24 and 25, so the estimate is 24 where that formula gives 25.
+
+Time depends on the number of bins, and not of items. With two million bins of numbers, a sum or a firm answer takes under half a second, and with text up to about two. An estimated median takes from half a second, if the bins are apart, to 15 seconds if most overlap. Each `plus` copies all the bins, so add thousands of sources in one call, with `Counts.of(sources.flat_map(source => source.bins))`.
 
 ## What's proved
 
@@ -103,7 +106,7 @@ These are proved for bins of Int, u8, F64, `Decimal(2)`, Date and Text, wherever
 - Wherever the items lie in their bins, the true count, rank, value at a rank and median are within the answer.
 - Some placement of the items reaches each bound of a count or a rank, and each value in the span from `value_at` or `median`.
 - That span has no `low()`, or no `last()`, just when the bins that are open at that end hold enough items to reach its rank.
-- A count is exact if, and only if, no occupied bin has values both inside and outside the range.
+- A count is exact if, and only if, no occupied bin has values both inside and outside the range. An exact count or rank is the true one.
 - If there's an estimated value or median, it's within the firm span.
 - `of`, `plus`, `minus`, `count_in`, `rank_of`, `value_at` and `median` never panic.
 
@@ -117,6 +120,7 @@ For every type that comes with the traits, `least` is proved to be its least val
 ## What's only tested
 
 - The firm answers for other types, which run the same code. Those for i8, u64, F32 and a user's type are compared with a model of all placements, as are those for Int, u8, F64, `Decimal(2)` and Date, with bins at each type's least and greatest values.
-- Where an estimate falls within its bounds, and when there is none.
+- Where an estimate falls within its bounds, and when there is none. Those for Ints are compared with a model that has no rounding.
+- The widths of the types that come with the traits. Nothing checks a `width_through` of your own.
 - Printing, the order in which bins are listed, and the details in a failure.
 - That an importer's `stet prove` refuses an unsound type, and passes for the usual kinds of edge.

@@ -1,5 +1,5 @@
 // Single figures, which suppose that each bin's items are spread evenly across it. An open-ended
-// bin has no width to spread them over, so an estimate that depends on where its items lie is none.
+// bin has no width to spread them over, so there's no estimate that falls in one or cuts it.
 
 part of bins
 

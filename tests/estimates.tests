@@ -84,6 +84,11 @@ test "an estimated median of Ints is rounded down, on either side of zero" {
   expect counts.estimate_median() == low + 1
 }
 
+test "the middle items are rounded down before their midpoint is" {
+  expect Counts.of([Bin(Span.until(20, 30), 100)]).estimate_median() == 24
+  expect Counts.of([Bin(Span.until(20, 30), 101)]).estimate_median() == 25
+}
+
 // Each row gives the gap before a bin, its width and its count.
 test "each item is estimated at the middle of its share of its bin" (
   rows: List<(SmallCount, Edge, SmallCount)>,
