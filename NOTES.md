@@ -1,17 +1,7 @@
 # Notes
 
 ## Open questions
-- **May a subgroup with other edges be subtracted?** The spec's first line says that counts can be "subtracted even when their bin edges differ", and its body asks for "matching edges". We follow the body. The whole may be a sum of any edges, but each occupied bin of the subgroup has to be one of its bins.
-- **What makes a subgroup "known"?** We take the caller's word that its items were counted in the very bins that it names. If they may have come from another source's overlapping bin, the remainder's bounds don't hold, and the counts can't show that. Say one source has 5 infants in `until(0, 10)`, and another 5 seven-year-olds in `until(5, 20)`. Take out the seven-year-olds as `until(0, 10)`, and the rest has "exactly 0" under 5. We could refuse whenever another bin overlaps, but then a source couldn't be taken back out of a sum.
-- **Is a rank asked of a value, or a value of a rank?** Both are answered.
-- **What is the median of an even number of items?** Not every ordered type has an average, so any value from the lower middle item to the upper one counts. The bounds then hold under each of the usual conventions.
-- **Which estimate is wanted when the two middle items are in different bins?** The spec names no method. We go halfway between the two items' estimates, so that the median agrees with `estimate_value_at`. The textbook formula for grouped data would give the edge of a bin.
-- **Should an even total's estimated median be rounded just once?** We round each middle item down first, so 100 ages in `until(20, 30)` give 24, and 101 give 25. The textbook formula gives 25 for both, but it treats a whole number as a stretch up to the next one, and would put the median of one 2 and one 5 at 4.
-- **Should an open-ended bin always stop an estimated value?** We give none wherever one has the value, even if it can't matter. With 100 items at 70 and one in `at_least(65)`, the median is firmly 70, and has no estimate. We could give one whenever every placement of the open bin's items agrees.
-- **Does "any ordered type" need every form of span?** Tuples and lists have only `until` and `at_least`, and Text, Char and Bool also have `below`. For the other forms, a user wraps the value in a type of their own. Char and Bool could be made `Stepped`.
-- **Should a user's type be checked at run time too?** Only `stet prove` and `stet release` check it. Under `stet run`, a type from 0 whose `least` says 1 finds "exactly 0" of `below(18)`'s items at 0. The cost of a check would fall on every span.
-- **Should a span print as it was written?** We print the half-open form, so `through(1s, 2s)` is "1s to under 2.000001s". That's true, but odd in a report.
-- **Should a count that no F64 can hold have an estimate?** For exactly 2^53 + 1 items, every F64 is outside the bounds. We keep rule 7, and give none.
+None. The owner settled the earlier ones for now, and they're under "Settled rules and limits".
 
 ## Rules that must always hold
 1. No item is lost or made up. A total is the exact sum of its sources, in any order of addition.
@@ -23,8 +13,37 @@
 7. An estimate is given only when it's asked for, and is never outside the firm bounds.
 8. A span's `low()`, `last()`, `high()` and text describe the values that it has.
 9. A `Stepped` type's values are numbered in order, with no gaps. It says how they're spaced, and that's never assumed.
+10. An estimated table's rows add up to exactly the total, and some one placement of the items gives all of those rows at once.
+11. A table row's bounds, and its running total's, are firm, and some placement reaches each.
+12. Assumed limits change only estimates, which stay within the firm bounds. Nothing that rests on them is offered as firm.
 
 ## Other rules
+### Tables
+- Bands are listed lowest first, and each begins just where the one before ends. Both tables refuse, in this order: no bands; the first band that's empty or begins elsewhere, by its index; the first listed bin that has a value in no band.
+- A firm row has its band, the bounds on its count, and the bounds on the items in that band and all earlier ones. That's for any ordered type.
+- An estimated row is the estimated count up to its band's end, rounded to the nearest whole number with a half going down, less the same for the band before. So the rows agree with the estimated values at each rank, and joining two bands adds their rows. That works for any total.
+- There's no estimated table if a band's edge cuts a bin that has no width.
+- As in every estimate, each bin's share is first rounded down to 2^-63 of an item. So a count that's over a half by less than that for each bin that's cut can go down too. Rounding it up would disagree with `estimate_value_at`.
+
+### Assumed limits
+- Any estimate may be given one span of limits. A bin's open end then takes that span's edge, if it has one there, and the estimate is what it would be if the source had written that edge. An edge that a source gave stands.
+- If that leaves a bin with no value, every estimate is refused, even of a NaN or of a rank that no item has. The refusal names the first such bin, as its source gave it. A table checks its bands first, against the sources' bins.
+- Limits are read by their edges, so they may be an empty span. Nothing is above a type's greatest value, so u8's `above(255)` has the edges of `until(255, 255)`.
+
+### Settled rules and limits
+- A subgroup needs matching edges. The whole may be a sum of any edges, but each occupied bin of the subgroup has to be one of its bins.
+- A subgroup is taken on the caller's word that its items were counted in the very bins that it names. If they came from another source's overlapping bin, the remainder's bounds don't hold, and the counts can't show that. Say one source has 5 infants in `until(0, 10)`, and another 5 seven-year-olds in `until(5, 20)`. Take out the seven-year-olds as `until(0, 10)`, and the rest has "exactly 0" under 5.
+- Both the rank of a value and the value at a rank are answered.
+- The median of an even number of items is any value from the lower middle item to the upper one.
+- Its estimate is halfway between those two items' estimates, even if they're in different bins.
+- Each middle item is rounded down first, so 100 ages in `until(20, 30)` have an estimated median of 24, and 101 have 25.
+- There's no estimated value wherever a bin that's left open has that value, even if it can't matter. With 100 items at 70 and one in `at_least(65)`, the median is firmly 70, and has no estimate without limits.
+- Tuples and lists have only the spans `until` and `at_least`, and Text, Char and Bool also have `below`. For the other forms, a user wraps the value in a type of their own.
+- Only `stet prove` and `stet release` check a user's type. Under `stet run`, a type from 0 whose `least` says 1 finds "exactly 0" of `below(18)`'s items at 0.
+- A span prints in half-open form however it was written, so `through(1s, 2s)` is "1s to under 2.000001s".
+- An estimated count or rank is an F64, so there's none if no F64 is within its bounds, as for exactly 2^53 + 1 items.
+
+### Bins, spans and estimates
 - A bin with no items is the same as no bin. It isn't listed, and a subgroup's needn't match anything.
 - A span is kept and printed in half-open form, so `through(18, 24)` equals `until(18, 25)` and prints as "18 to under 25". With floats, an included high edge prints as the next float up.
 - An open end isn't the same edge as a type's least or greatest value. For u8, `below(18)` and `until(0, 18)` give the same bounds, but they're different bins, and only the second has estimates.
