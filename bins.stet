@@ -3,7 +3,7 @@
 
 pub module
 
-part questions, estimates
+part questions, estimates, tables
 
 import ./scale
 import ./span as spans

@@ -1,7 +1,7 @@
 // Compares the answers with a model that tries every placement of a few items within their bins.
 
 import bins { Bounds, Counts }
-import ../samples { Shape, counts_of, span_of }
+import ../samples { Cuts, Shape, bands_at, counts_of, span_of }
 
 // The bin of each item.
 type Items = List<Shape> where it.size <= 4
@@ -66,5 +66,18 @@ test "the median's span has just the medians of some placement" (items: Items) {
   all = placements(items)
   for value in values {
     expect span.has(value) == all.any(placed => is_median(placed, value))
+  }
+}
+
+test "a table's bounds are the extremes over all placements" (items: Items, cuts: Cuts) {
+  all = placements(items)
+  bands = bands_at(cuts.map(cut => Int(cut)))
+  rows = grouped(items).table_in(bands)
+  expect rows.map(row => row.band) == bands
+  for at, row in rows {
+    in_band = all.map(placed => Int(placed.count(value => bands[at].has(value))))
+    so_far =
+      all.map(placed => Int(placed.count(value => bands[..at + 1].any(band => band.has(value)))))
+    expect extremes(in_band) == row.count and extremes(so_far) == row.running_total
   }
 }

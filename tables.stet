@@ -1,0 +1,46 @@
+// Whole tables, in bands that the caller chooses.
+
+part of bins
+
+// `running_total` is for the items in this band and all earlier ones.
+pub data TableRow<T: Ordered + Copy + Owned> { band: Span<T>, count: Bounds, running_total: Bounds }
+
+// Why a list of bands was refused. `index` is a position in that list, and `span` is a bin's.
+pub type BandError<T: Ordered + Copy + Owned> =
+  | no_bands
+  | empty_band(index: Int)
+  | misplaced_band(index: Int)
+  | bin_not_covered(span: Span<T>)
+
+BandError<T: Ordered + Copy + Owned + Shown> is Shown {
+  fn text(self) -> LogLine {
+    match self {
+      :no_bands => "a table needs at least one band"
+      :empty_band(index) => "the band at index {index} is empty"
+      :misplaced_band(index) => "the band at index {index} doesn't begin where the one before ends"
+      :bin_not_covered(span) => "the bin {span} has a value that's in no band"
+    }
+  }
+}
+
+// A row for each band. The bands go lowest first, each begins just where the one before ends, and
+// together they have every value of every occupied bin.
+pub fn Counts.table_in(self, bands: [Span<T>]) -> List<TableRow<T>> fails BandError<T> {
+  @check_bands(bands)
+  bands.map(band => {
+    TableRow { band, count: @count_in(band), running_total: @count_in(bands[0].to_end_of(band)) }
+  })
+}
+
+fn Counts.check_bands(self, bands: [Span<T>]) fails BandError<T> {
+  if bands.is_empty() { fail :no_bands }
+  for index, band in bands {
+    if band.is_empty() { fail :empty_band(index) }
+    if index > 0 and bands[index - 1].end != band.start { fail :misplaced_band(index) }
+  }
+
+  covered = bands[0].to_end_of(bands[bands.size - 1])
+  for bin in @bins {
+    if not bin.span.is_within(covered) { fail :bin_not_covered(bin.span) }
+  }
+}
