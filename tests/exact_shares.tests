@@ -1,6 +1,7 @@
 // Compares estimates with a model in whole numbers, which has no rounding and allows none.
 
 import bins { Bin, Counts, Span }
+import ../samples { bands_at }
 
 type Start = Int where -20 <= it <= 20
 type Width = Int where 1 <= it <= 100
@@ -67,6 +68,28 @@ test "an estimated rank that's a whole or a half is exact" (groups: Groups) {
   }
 }
 
+fn check_table(groups: [Group], edges: [Int]) {
+  counts = counts_of(groups)
+  bands = bands_at(edges)
+  rows = counts.estimate_table_in(bands) else panic("no bin is open-ended")
+  expect rows.size == bands.size and rows.sum() == counts.total
+  for at, band in bands {
+    end = band.high() else continue
+    (numerator, denominator) = items_under(groups, end)
+    whole = numerator / denominator
+    is_past_half = 2 * (numerator % denominator) > denominator
+    expect rows[..at + 1].sum() == if is_past_half { whole + 1 } else { whole }
+  }
+}
+
+test "a table's running totals are rounded to the nearest item, with a half going down" (
+  groups: Groups,
+  edges: List<Start>,
+) {
+  check_table(groups, [0] + edges.map(edge => Int(edge)))
+  check_table(groups, List.filled_by(140, at => at - 20))
+}
+
 // Widths past 2^53 are rounded, since they're F64s.
 type LargeWidth = Int where 1 <= it <= 1 << 53
 type LargeCount = Int where it >= 1
@@ -80,5 +103,16 @@ test "a lone bin's items are placed exactly, however many it has" (
   for rank in [0, count / 3, (count - 1) / 2, count / 2, count - 1] {
     expected = (2 * i128(rank) + 1) * width / (2 * i128(count))
     expect counts.estimate_value_at(rank) == Int(expected)
+  }
+}
+
+test "a lone bin's table is exact, however many items it has" (
+  width: LargeWidth,
+  count: LargeCount,
+) {
+  counts = Counts.of([Bin(Span<Int>.until(0, width), count)])
+  for edge in [1, width / 3, width / 2, width - 1] {
+    under = Int((2 * i128(count) * edge + width - 1) / (2 * i128(width)))
+    expect counts.estimate_table_in(bands_at([edge])) == [under, count - under]
   }
 }

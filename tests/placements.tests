@@ -81,3 +81,11 @@ test "a table's bounds are the extremes over all placements" (items: Items, cuts
     expect extremes(in_band) == row.count and extremes(so_far) == row.running_total
   }
 }
+
+test "some one placement gives all of an estimated table's rows" (items: Items, cuts: Cuts) {
+  bands = bands_at(cuts.map(cut => Int(cut)))
+  rows = grouped(items).estimate_table_in(bands) else return
+  expect placements(items).any(placed => {
+    bands.map(band => Int(placed.count(value => band.has(value)))) == rows
+  })
+}

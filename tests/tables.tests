@@ -62,10 +62,14 @@ test "bands that reach the ends of a type cover its open bins, and no band can f
   expect pixels.table_in(bands + [Span<u8>.at_least(255)]) fails :misplaced_band(2)
 }
 
+// Both tables have to refuse the bands in the same way.
 fn refusal_of(bands: [Span<Int>]) -> BandError<Int>? {
   counts = surveys()
-  _ = counts.table_in(bands) catch e { return e }
-  none
+  var firm: BandError<Int>? = none, estimated: BandError<Int>? = none
+  _ = counts.table_in(bands) catch e { firm = e }
+  _ = counts.estimate_table_in(bands) catch e { estimated = e }
+  expect firm == estimated
+  firm
 }
 
 test "a table needs a band" { expect refusal_of([]) == :no_bands }
