@@ -3,7 +3,7 @@
 
 pub module
 
-part questions, estimates, tables
+part questions, estimates, tables, limits
 
 import ./scale
 import ./span as spans

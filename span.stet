@@ -121,6 +121,13 @@ internal fn Span.to_end_of(self, other: Span<T>) -> Span<T> {
   Span { ..self, end: other.end, ceiling: other.ceiling }
 }
 
+// Gives each open end that edge of `limits`, and returns none if no value would be left.
+internal fn Span.limited_by(self, limits: Span<T>) -> Span<T>? {
+  lower = if @is_open_below { limits } else { self }
+  upper = if @end is none and @ceiling is none { limits } else { self }
+  if upper.ends_after(lower.start) { lower.to_end_of(upper) } else { none }
+}
+
 fn next_value<T: Stepped>(value: T) -> T? {
   proved require not is_nan(value)
   claim every other: T { (value < other) == (result is some(next) and next <= other) }

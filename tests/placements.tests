@@ -1,6 +1,6 @@
 // Compares the answers with a model that tries every placement of a few items within their bins.
 
-import bins { Bounds, Counts }
+import bins { Bounds, Counts, Span }
 import ../samples { Cuts, Shape, bands_at, counts_of, span_of }
 
 // The bin of each item.
@@ -82,10 +82,16 @@ test "a table's bounds are the extremes over all placements" (items: Items, cuts
   }
 }
 
-test "some one placement gives all of an estimated table's rows" (items: Items, cuts: Cuts) {
-  bands = bands_at(cuts.map(cut => Int(cut)))
-  rows = grouped(items).estimate_table_in(bands) else return
-  expect placements(items).any(placed => {
+fn is_reached(items: [Shape], bands: [Span<Int>], rows: [Int]) -> Bool {
+  placements(items).any(placed => {
     bands.map(band => Int(placed.count(value => band.has(value)))) == rows
   })
+}
+
+test "some one placement gives all of an estimated table's rows" (items: Items, cuts: Cuts) {
+  bands = bands_at(cuts.map(cut => Int(cut)))
+  if grouped(items).estimate_table_in(bands) is some(rows) { expect is_reached(items, bands, rows) }
+
+  limited = grouped(items).assuming(Span.through(-1, 7)).estimate_table_in(bands)
+  expect limited is some(rows) and is_reached(items, bands, rows)
 }

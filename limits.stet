@@ -1,0 +1,54 @@
+// Estimates that suppose how far the open-ended bins go.
+
+part of bins
+
+// Counts, with a guess at their limits. It gives only estimates, so that nothing which rests on the
+// guess can be taken for firm.
+pub type Assumed<T: Stepped> { counts: Counts<T>, limits: Span<T> }
+
+// The limits leave no value in the occupied bin that a source gave as `span`.
+pub data OutsideLimits<T: Ordered + Copy + Owned> { span: Span<T> }
+
+OutsideLimits<T: Ordered + Copy + Owned + Shown> is Shown {
+  fn text(self) -> LogLine { "the assumed limits leave no value in the bin {@span}" }
+}
+
+// For estimates in which each open end of a bin is taken to have that edge of `limits`. An edge
+// that a source gave stands, even beyond them.
+pub fn Counts.assuming<T: Stepped>(take self, take limits: Span<T>) -> Assumed<T> {
+  Assumed { counts: self, limits }
+}
+
+pub fn Assumed.estimate_count_in(self, range: Span<T>) -> F64? fails OutsideLimits<T> {
+  @limited_counts().estimate_count_in(range)
+}
+
+pub fn Assumed.estimate_rank_of(self, value: T) -> F64? fails OutsideLimits<T> | EdgeError {
+  @limited_counts().estimate_rank_of(value)
+}
+
+pub fn Assumed.estimate_value_at(self, rank: Int) -> T? fails OutsideLimits<T> {
+  @limited_counts().estimate_value_at(rank)
+}
+
+pub fn Assumed.estimate_median(self) -> T? fails OutsideLimits<T> {
+  @limited_counts().estimate_median()
+}
+
+// The bands have to cover the bins as their sources gave them, and that's checked first.
+pub fn Assumed.estimate_table_in(self, bands: [Span<T>]) -> List<Int>?
+    fails BandError<T> | OutsideLimits<T> {
+  @counts.check_bands(bands)
+  @limited_counts().estimated_rows(bands)
+}
+
+// The counts as they'd be if the sources had written the limits for their open ends.
+fn Assumed.limited_counts(self) -> Counts<T> fails OutsideLimits<T> {
+  var limited = List<Bin<T>>()
+  for bin in @counts.bins {
+    span = bin.span.limited_by(@limits) else fail OutsideLimits { span: bin.span }
+    limited.push(Bin { span, count: bin.count })
+  }
+
+  Counts { bins: merged(limited), total: @counts.total }
+}
