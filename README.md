@@ -1,6 +1,6 @@
 # bins
 
-Grouped counts that can be added even when their bins' edges differ. A sum keeps each source's bins as they were given. A question about a range, a rank or the median gets the tightest bounds that hold wherever the items lie within their bins.
+Grouped counts that can be added even when their bins' edges differ. A sum keeps each source's bins as they were given. A question about a range, a rank, the median or a whole table gets the tightest bounds that hold wherever the items lie within their bins.
 
 Add the package with `stet add DIR local/bins`, where DIR is this folder.
 
@@ -31,6 +31,18 @@ test "two surveys of ages" {
 
   expect everyone.median() == Span.through(25, 39)
   expect everyone.minus(by_life_stage) == by_decade
+
+  bands = [Span.below(18), Span.through(18, 34), Span.through(35, 64), Span.at_least(65)]
+  expect everyone.table_in(bands).map(row => "{row.band} | {row.count} | {row.running_total}") == [
+    "under 18 | 0 to 10 | 0 to 10",
+    "18 to under 35 | 54 to 124 | 64 to 124",
+    "35 to under 65 | 0 to 86 | 124 to 150",
+    "65 and over | 0 to 26 | exactly 150",
+  ]
+
+  // These bands cut the open-ended bins, so an estimate needs a guess at how far those go.
+  expect everyone.estimate_table_in(bands) is none
+  expect everyone.assuming(Span.until(0, 90)).estimate_table_in(bands) == [9, 90, 38, 13]
 }
 ```
 
@@ -94,6 +106,35 @@ Each item is estimated at the middle of its share of the room, and the median of
 - The values aren't floats. Each middle item is rounded down, and then so is the point between them, so the median can be a step lower. With 100 items in `until(20, 30)`, they're at 24 and 25, so the estimate is 24 where that formula gives 25.
 
 Time depends on the number of bins, and not of items. With two million bins of numbers, a sum or a firm answer takes under half a second, and with text up to about two. An estimated median takes from half a second, if the bins are apart, to 15 seconds if most overlap. Each `plus` copies all the bins, so add thousands of sources in one call, with `Counts.of(sources.flat_map(source => source.bins))`.
+
+## Tables
+
+Bands are a list of spans, lowest first, each beginning just where the one before ends. They needn't match any bin's edges. This is the table from the example above, with the limits 0 to under 90 for its estimates:
+
+| Band | Count | Running total | Estimate |
+|-|-|-|-|
+| under 18 | 0 to 10 | 0 to 10 | 9 |
+| 18 to under 35 | 54 to 124 | 64 to 124 | 90 |
+| 35 to under 65 | 0 to 86 | 124 to 150 | 38 |
+| 65 and over | 0 to 26 | exactly 150 | 13 |
+
+`table_in(bands)` is for any ordered type. It gives a `TableRow` for each band, with its `band`, and `Bounds` on its `count` and its `running_total`, which is the items in that band and all earlier ones.
+
+`estimate_table_in(bands)` is for a `Stepped` type, and gives an Int for each band. The estimated count up to each band's end is rounded to the nearest whole number, with a half going down, and a row is that number less the one before. So the rows add up to the total, however large, they agree with `estimate_value_at`, and joining two bands adds their rows. It returns none if a band's edge cuts a bin that has no width, such as an open-ended one.
+
+Both fail with a `BandError`, for the first of these that applies:
+
+1. `no_bands`, if the list is empty.
+2. `empty_band(index)` or `misplaced_band(index)`, for the first band that's empty, or doesn't begin where the one before ends.
+3. `bin_not_covered(span)`, for the first bin with a value that's in no band, since its items could drop out of the table.
+
+## Assumed limits
+
+`counts.assuming(limits)` takes a span that says how far open ends are supposed to go. What it returns has the five estimates and nothing else: `estimate_table_in`, `estimate_count_in`, `estimate_rank_of`, `estimate_value_at` and `estimate_median`. The counts themselves don't change.
+
+- A bin that's open below is taken to have the span's low edge, and one that's open above its high edge. Each estimate is what it would be if the source had written that edge.
+- An edge that a source gave stands, even beyond the limits. Where the limits are themselves open, that end of a bin stays open.
+- If that leaves a bin with no value, every estimate fails with `OutsideLimits`, whose `span` is the first such bin. A table checks its bands before that, against the bins as their sources gave them.
 
 ## What's proved
 

@@ -1,6 +1,7 @@
 // Combines two surveys that group ages differently, and asks what can be known of them together.
 
 import bins { Bin, Counts, Span }
+import unicode
 
 fn main() {
   by_decade = Counts.of([
@@ -22,6 +23,9 @@ fn main() {
   // These people were counted in the second survey, in bins with the same edges.
   students = Counts.of([Bin(Span.through(18, 24), 7), Bin(Span.through(25, 39), 3)])
   report("Without the students", everyone.minus(students))
+
+  bands = [Span.below(18), Span.through(18, 34), Span.through(35, 64), Span.at_least(65)]
+  print_table(everyone, bands, Span.until(0, 90))
 }
 
 fn report(title: Str, ages: Counts<Int>) {
@@ -33,6 +37,18 @@ fn report(title: Str, ages: Counts<Int>) {
   if ages.median() is some(median) {
     Console.print("  median age: {median} ({describe(ages.estimate_median())})")
   }
+}
+
+fn print_table(ages: Counts<Int>, bands: [Span<Int>], limits: Span<Int>) {
+  estimates = ages.assuming(limits).estimate_table_in(bands)
+  var lines: List<List<Text>> = [["Band", "Count", "Running total", "Estimate"]]
+  for at, row in ages.table_in(bands) {
+    estimate = if estimates is some(rows) { "{rows[at]}" } else { "none" }
+    lines.push(["{row.band}", "{row.count}", "{row.running_total}", estimate])
+  }
+
+  Console.print("Both surveys, with estimates that assume ages of {limits}:")
+  for line in unicode.format_table(lines, []).lines() { Console.print("  {line}") }
 }
 
 fn describe<T: Shown>(estimate: T?) -> Text {

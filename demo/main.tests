@@ -1,6 +1,6 @@
 import system { FakeLog, FakeStdout }
 
-test "the demo reports on both surveys, with and without the students" {
+test "the demo reports on both surveys, with and without the students, and prints a table" {
   var stdout = FakeStdout.new()
   code = with Console = edit stdout, Log = FakeLog.new() { main() }
   expect code == 0
@@ -15,5 +15,11 @@ test "the demo reports on both surveys, with and without the students" {
     "  20 to under 30: 40 to 74 (estimate 54)",
     "  40 and over: exactly 26 (estimate 26)",
     "  median age: 25 to under 40 (estimate 30)",
+    "Both surveys, with estimates that assume ages of 0 to under 90:",
+    "  Band            Count      Running total  Estimate",
+    "  under 18        0 to 10    0 to 10        9",
+    "  18 to under 35  54 to 124  64 to 124      90",
+    "  35 to under 65  0 to 86    124 to 150     38",
+    "  65 and over     0 to 26    exactly 150    13",
   ]
 }
