@@ -6,7 +6,13 @@ part of proved
 pub type Usd = Decimal(2)
 
 // Any arguments for those functions and laws.
-pub data Given<T: HasLeast> { counts: Counts<T>, range: Span<T>, rank: Int, value: T }
+pub data Given<T: HasLeast> {
+  counts: Counts<T>,
+  range: Span<T>,
+  bands: List<Span<T>>,
+  rank: Int,
+  value: T,
+}
 
 pub fn for_ints(given: Given<Int>) { use_stepped(given) }
 pub fn for_bytes(given: Given<u8>) { use_stepped(given) }
@@ -16,10 +22,11 @@ pub fn for_dates(given: Given<Date>) { use_stepped(given) }
 pub fn for_text(given: Given<Text>) { use_ordered(given) }
 
 fn use_ordered<T: HasLeast>(given: Given<T>) {
-  Given { counts, range, rank, value } = given
+  Given { counts, range, bands, rank, value } = given
   _ = (Span.until(value, value), Span.at_least(value), Span.below(value))
   _ = Counts.of(counts.bins).plus(counts).minus(counts)
   _ = (counts.count_in(range), counts.rank_of(value), counts.value_at(rank), counts.median())
+  _ = counts.table_in(bands)
 
   // These steps are here to have the laws proved for T.
   proof if value == value {
@@ -35,6 +42,13 @@ fn use_ordered<T: HasLeast>(given: Given<T>) {
     values_are_firm(counts, rank, value, truth)
     values_are_reached(counts, rank, value)
     answers_open_below(counts, rank)
+    if counts.is_covered_by(bands) and 0 <= rank < bands.size {
+      no_item_drops_out(counts, bands, truth)
+      row_bounds_are_firm(counts, bands, rank, truth)
+      row_bounds_are_reached(counts, bands, rank)
+      running_bounds_are_reached(counts, bands, rank)
+    }
+
     if 3 * counts.total <= Int.max_value() {
       sums_commute(counts, counts)
       sums_associate(counts, counts, counts)
@@ -44,11 +58,15 @@ fn use_ordered<T: HasLeast>(given: Given<T>) {
 
 fn use_stepped<T: Stepped>(given: Given<T>) {
   use_ordered(given)
-  Given { counts, range, rank, value } = given
+  Given { counts, range, bands, rank, value } = given
   _ = (Span.through(value, value), Span.above_through(value, value))
   _ = (Span.at_most(value), Span.above(value), range.last())
   _ = (counts.estimate_count_in(range), counts.estimate_rank_of(value))
   _ = (counts.estimate_value_at(rank), counts.estimate_median())
+  assumed = counts.assuming(range)
+  _ = (counts.estimate_table_in(bands), assumed.estimate_table_in(bands))
+  _ = (assumed.estimate_count_in(range), assumed.estimate_rank_of(value))
+  _ = (assumed.estimate_value_at(rank), assumed.estimate_median())
 
   // These steps are here to have the laws proved for T.
   proof if value == value {

@@ -28,6 +28,7 @@ fn use_ordered<T: Ordered + Copy + Owned>(low: T, high: T) {
   counts = Counts.of([Bin(Span.until(low, high), 7), Bin(Span.at_least(high), 1)])
   rest = counts.plus(counts).minus(counts) catch _ { panic("a sum has each of its sources") }
   _ = (rest.rank_of(low), rest.value_at(0), rest.median())
+  _ = rest.table_in([Span.at_least(low)]) catch _ { panic("the band has both bins") }
 }
 
 fn use_stepped<T: Stepped>(low: T, high: T) {
@@ -35,6 +36,11 @@ fn use_stepped<T: Stepped>(low: T, high: T) {
   counts = Counts.of([Bin(Span.through(low, high), 7), Bin(Span.above(high), 1)])
   _ = (counts.estimate_median(), counts.estimate_rank_of(low))
   _ = (Span.at_most(high), Span.above_through(low, high))
+  assumed = counts.assuming(Span.through(low, high))
+  bands = [Span.at_least(low)]
+  _ = (counts.estimate_table_in(bands), assumed.estimate_table_in(bands)) catch _ {}
+  _ = (assumed.estimate_count_in(bands[0]), assumed.estimate_rank_of(low)) catch _ {}
+  _ = (assumed.estimate_value_at(0), assumed.estimate_median()) catch _ {}
 }
 END
 
