@@ -211,6 +211,7 @@ internal spec fn lies_in<T: Ordered + Copy + Owned>(
 }
 
 // Whether the rows add up to the total, and each run of bands has as many items as must be in it.
+// proved_estimates.stet shows that some placement of the items then gives these rows.
 internal spec fn Counts.has_room_in(self, bands: [Span<T>], rows: [Int]) -> Bool {
   rows.size == bands.size and rows.sum() == @total and every last in 0..bands.size {
     every first in 0..=last {

@@ -1,0 +1,141 @@
+// What an estimated table says of the items themselves.
+
+part of proved
+
+pub proof fn estimated_rows_are_possible<T: Stepped>(
+  counts: Counts<T>,
+  bands: [Span<T>],
+  rows: [Int],
+) {
+  require counts.is_covered_by(bands), counts.estimate_table_in(bands) == rows
+  claim rows.sum() == counts.total
+  claim placed_in(counts, bands, rows).fits(counts)
+  claim every at, band in bands { placed_in(counts, bands, rows).count_in(band) == rows[at] }
+
+  bands_are_apart(bands)
+}
+
+proof fn bands_are_apart<T: HasLeast>(bands: [Span<T>]) {
+  require are_adjoining(bands)
+  claim are_apart(bands)
+
+  if bands.size > 1 { bands_are_apart(bands[..bands.size - 1]) }
+}
+
+// A placement of the items that gives these rows.
+pub spec fn placed_in<T: HasLeast>(
+  counts: Counts<T>,
+  bands: [Span<T>],
+  rows: [Int],
+) -> Placement<T> {
+  require counts.is_covered_by(bands), counts.has_room_in(bands, rows)
+  claim result.fits(counts)
+  claim every at, band in bands { result.count_in(band) == rows[at] }
+
+  proof bands_are_apart(bands)
+
+  groups = counts.bins.map(bin => group_of(bin, bands))
+  proof groups_have_room(counts, bands, rows)
+  hands = dealt(groups, rows)
+  filled_bins = range_list(0, hands.size).map(at => filled_from(counts.bins[at], bands, hands[at]))
+  prove every at, band in bands {
+    filled_bins.sum(filled => filled.count_in(band)) == hands.sum(hand => hand.count_of(at))
+  } by {
+    prove every index, filled in filled_bins { filled.count_in(band) == hands[index].count_of(at) }
+  }
+
+  Placement { filled_bins }
+}
+
+// The bands that a bin's items may go in.
+spec fn group_of<T: HasLeast>(bin: Bin<T>, bands: [Span<T>]) -> Group {
+  Group {
+    first: bands.find_where(band => band.ends_after(bin.span.start)) else bands.size,
+    last: bands.find_where(band => not (band.end is some(end) and bin.span.ends_after(end)))
+      else bands.size,
+    count: bin.count,
+  }
+}
+
+spec fn fits_in<T: HasLeast>(bin: Bin<T>, bands: [Span<T>]) -> Bool {
+  bands.size > 0
+    and are_adjoining(bands)
+    and are_apart(bands)
+    and not bin.span.is_empty()
+    and lies_in(bin.span, bands[0], bands[bands.size - 1])
+}
+
+proof fn group_is_in_bands<T: HasLeast>(bin: Bin<T>, bands: [Span<T>]) {
+  require fits_in(bin, bands)
+
+  spec group = group_of(bin, bands)
+
+  claim 0 <= group.first <= group.last < bands.size
+  claim every last in group.last..bands.size {
+    every first in 0..=group.first { lies_in(bin.span, bands[first], bands[last]) }
+  }
+
+  claim every at in group.first..=group.last {
+    bin.span.has(gathered_value(bin.span, bands[at].start))
+      and bands[at].has(gathered_value(bin.span, bands[at].start))
+  }
+}
+
+proof fn groups_have_room<T: HasLeast>(counts: Counts<T>, bands: [Span<T>], rows: [Int]) {
+  require counts.is_covered_by(bands), are_apart(bands), counts.has_room_in(bands, rows)
+
+  spec groups = counts.bins.map(bin => group_of(bin, bands))
+
+  claim has_room(groups, rows)
+
+  prove every group in groups {
+    0 <= group.first <= group.last < rows.size and group.count >= 0
+  } by {
+    prove every bin in counts.bins {
+      0 <= group_of(bin, bands).first <= group_of(bin, bands).last < bands.size
+    } by {
+      group_is_in_bands(bin, bands)
+    }
+  }
+
+  prove every at, row in rows { row >= 0 } by {
+    prove 0 <= items_in(counts.bins, bands[at], bands[at]) <= rows[at..at + 1].sum()
+  }
+
+  prove every last in 0..rows.size {
+    every first in 0..=last { confined(groups, first, last) <= rows[first..last + 1].sum() }
+  } by {
+    prove every bin in counts.bins {
+      if first <= group_of(bin, bands).first and group_of(bin, bands).last <= last {
+        lies_in(bin.span, bands[first], bands[last])
+      }
+    } by {
+      group_is_in_bands(bin, bands)
+    }
+
+    prove confined(groups, first, last) <= items_in(counts.bins, bands[first], bands[last])
+  }
+}
+
+// Puts each of a bin's items at the first value that the bin shares with its band.
+spec fn filled_from<T: HasLeast>(bin: Bin<T>, bands: [Span<T>], hand: [Int]) -> FilledBin<T> {
+  require fits_in(bin, bands)
+  require every row in hand {
+    group_of(bin, bands).first <= row <= group_of(bin, bands).last
+  }
+
+  claim identical(result.bin, bin) and result.values.size == hand.size
+  claim every value in result.values { bin.span.has(value.number) }
+  claim every at, band in bands { result.count_in(band) == hand.count_of(at) }
+
+  proof group_is_in_bands(bin, bands)
+
+  values = hand.map(row => Value { number: gathered_value(bin.span, bands[row].start) })
+  prove every at, band in bands {
+    values.count(value => band.has(value.number)) == hand.count_of(at)
+  } by {
+    prove every index, value in values { band.has(value.number) == (hand[index] == at) }
+  }
+
+  FilledBin { bin, values }
+}
