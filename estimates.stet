@@ -35,7 +35,7 @@ fn Bounds.nearest_float(self, guess: F64) -> F64? {
 }
 
 // The first comparison is exact up to 2^53, and the second from there on, where floats are whole.
-spec fn Bounds.allows(self, estimate: F64) -> Bool {
+internal spec fn Bounds.allows(self, estimate: F64) -> Bool {
   F64(@least) <= estimate <= F64(@most)
     and estimate.to_int() is some(whole)
     and @least <= whole <= @most

@@ -21,12 +21,18 @@ pub fn Counts.assuming<T: Stepped>(take self, take limits: Span<T>) -> Assumed<T
 
 pub fn Assumed.estimate_count_in(self, range: Span<T>) -> F64? fails OutsideLimits<T> {
   claim succeeds == @leaves_values()
+  claim if succeeds and result is some(estimate) {
+    @limited_counts().count_in(range).allows(estimate)
+  }
 
   @limited_counts().estimate_count_in(range)
 }
 
 pub fn Assumed.estimate_rank_of(self, value: T) -> F64? fails OutsideLimits<T> | EdgeError {
   claim succeeds == (@leaves_values() and value == value)
+  claim if succeeds and result is some(estimate) {
+    @limited_counts().rank_of(value).allows(estimate)
+  }
 
   @limited_counts().estimate_rank_of(value)
 }
@@ -47,13 +53,14 @@ pub fn Assumed.estimate_median(self) -> T? fails OutsideLimits<T> {
 pub fn Assumed.estimate_table_in(self, bands: [Span<T>]) -> List<Int>?
     fails BandError<T> | OutsideLimits<T> {
   claim succeeds == (@counts.is_covered_by(bands) and @leaves_values())
+  claim if succeeds and result is some(rows) { @limited_counts().has_room_in(bands, rows) }
 
   @counts.check_bands(bands)
   @limited_counts().estimated_rows(bands)
 }
 
 // The counts as they'd be if the sources had written the limits for their open ends.
-fn Assumed.limited_counts(self) -> Counts<T> fails OutsideLimits<T> {
+internal fn Assumed.limited_counts(self) -> Counts<T> fails OutsideLimits<T> {
   claim never panics
   claim succeeds == @leaves_values()
   claim if succeeds { result.total == @counts.total }

@@ -76,5 +76,16 @@ fn use_stepped<T: Stepped>(given: Given<T>) {
     if counts.is_covered_by(bands) and counts.estimate_table_in(bands) is some(rows) {
       estimated_rows_are_possible(counts, bands, rows)
     }
+
+    if not range.is_empty() { only_open_ends_move(range, range) }
+    if counts.assuming(range).leaves_values() {
+      assumed_counts_are_within_bounds(counts, range, range)
+      assumed_ranks_are_within_bounds(counts, range, value)
+      assumed_values_are_within_bounds(counts, range, rank)
+      if counts.is_covered_by(bands)
+          and counts.assuming(range).estimate_table_in(bands) is some(rows) {
+        assumed_rows_are_possible(counts, range, bands, rows)
+      }
+    }
   }
 }
