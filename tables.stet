@@ -47,6 +47,10 @@ pub fn Counts.table_in(self, bands: [Span<T>]) -> List<TableRow<T>> fails BandEr
 pub fn Counts.estimate_table_in<T: Stepped>(self, bands: [Span<T>]) -> List<Int>?
     fails BandError<T> {
   claim succeeds == @is_covered_by(bands)
+  claim if succeeds {
+    (result is none) == any bin in @bins { stops_table(bin.span, bands) }
+  }
+
   claim if succeeds and result is some(rows) { @has_room_in(bands, rows) }
 
   @check_bands(bands)
@@ -55,11 +59,13 @@ pub fn Counts.estimate_table_in<T: Stepped>(self, bands: [Span<T>]) -> List<Int>
 
 fn Counts.estimated_rows<T: Stepped>(self, bands: [Span<T>]) -> List<Int>? {
   proved require @is_covered_by(bands), are_apart(bands)
+  claim (result is none) == any bin in @bins { stops_table(bin.span, bands) }
   claim if result is some(rows) { @has_room_in(bands, rows) }
 
   // This has the units in no band, in the first, in the first two, and so on.
   var units = List.filled(bands.size + 1, i128(0))
   for done, bin in @bins {
+    invariant every each in @bins[..done] { not stops_table(each.span, bands) }
     invariant units.size == bands.size + 1 and units[0] == 0
     invariant units[bands.size] == @bins[..done].sum(each => each.count) * units_per_item
     invariant every last in 0..bands.size {
@@ -89,6 +95,7 @@ fn Bin.running_units<T: Stepped>(self, bands: [Span<T>]) -> List<i128>? {
     are_adjoining(bands),
     are_apart(bands),
     lies_in(@span, bands[0], bands[bands.size - 1])
+  claim (result is none) == stops_table(@span, bands)
   claim if result is some(shares) {
     shares.size == bands.size + 1
       and shares[0] == 0
@@ -107,6 +114,7 @@ fn Bin.running_units<T: Stepped>(self, bands: [Span<T>]) -> List<i128>? {
   all = @count * units_per_item
   var share = i128(0), shares: List<i128> = [0]
   for done, band in bands {
+    invariant not stops_table(@span, bands[..done])
     invariant shares.size == done + 1
       and shares[0] == 0
       and shares[done] == share
@@ -226,4 +234,11 @@ internal spec fn items_in<T: Ordered + Copy + Owned>(
   last: Span<T>,
 ) -> Int {
   bins.sum(bin => if lies_in(bin.span, first, last) { bin.count } else { 0 })
+}
+
+// Whether the span has no width, and has values on both sides of a band's edge.
+spec fn stops_table<T: Stepped>(span: Span<T>, bands: [Span<T>]) -> Bool {
+  width_of(span) is none and any band in bands {
+    band.end is some(edge) and span.start < edge and span.ends_after(edge)
+  }
 }
