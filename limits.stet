@@ -73,6 +73,7 @@ internal fn Assumed.limited_counts(self) -> Counts<T> fails OutsideLimits<T> {
 
   var limited = List<Bin<T>>()
   for done, bin in @counts.bins {
+    // Each bin keeps its items, and is left with a value.
     invariant every kept in limited { kept.count > 0 and not kept.span.is_empty() }
     invariant limited.sum(kept => kept.count) == @counts.bins[..done].sum(each => each.count)
     invariant every span: Span<T> {

@@ -85,11 +85,9 @@ proof fn some_item_may_go(groups: [Group], rows: [Int], row: Int) {
   if at < 0 {
     // All the items would have to fit in the later rows.
     prove confined(groups, row + 1, rows.size - 1) == groups.sum(group => group.count)
-    prove confined(groups, row + 1, rows.size - 1) <= rows[row + 1..].sum()
   } else if groups[at].last < row {
     // This group would have to fit in the earlier rows.
     prove confined(groups, 0, row - 1) >= groups[at].count
-    prove confined(groups, 0, row - 1) <= rows[0..row].sum()
   }
 }
 
@@ -115,16 +113,12 @@ proof fn room_is_left_in(groups: [Group], rows: [Int], row: Int, at: Int, first:
     <= rows.with_item_at(row, rows[row] - 1)[first..last + 1].sum()
 
   rest = without_one(groups, at)
-  prove confined(rest, first, last) <= confined(groups, first, last)
-  prove rows.with_item_at(row, rows[row] - 1)[first..last + 1].sum()
-    == rows[first..last + 1].sum() - if first <= row <= last { 1 } else { 0 }
   if first <= row <= last {
     if groups[at].last <= last {
       // The item came out of the run from row 0, which has no more room than this one.
-      prove confined(rest, first, last) <= confined(rest, 0, last)
       prove confined(rest, 0, last) == confined(groups, 0, last) - 1
+      prove confined(rest, first, last) <= confined(rest, 0, last)
       prove rows[..first].sum() == 0
-      prove confined(groups, 0, last) <= rows[0..last + 1].sum()
     } else {
       // No group that has begun ends in this run, so its items all fit after the row.
       prove confined(groups, first, last) == confined(groups, row + 1, last)

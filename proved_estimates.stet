@@ -11,8 +11,6 @@ pub proof fn estimated_rows_are_possible<T: Stepped>(
   claim rows.sum() == counts.total
   claim placed_in(counts, bands, rows).fits(counts)
   claim every at, band in bands { placed_in(counts, bands, rows).count_in(band) == rows[at] }
-
-  bands_are_apart(bands)
 }
 
 proof fn bands_are_apart<T: HasLeast>(bands: [Span<T>]) {
@@ -93,13 +91,7 @@ proof fn groups_have_room<T: HasLeast>(counts: Counts<T>, bands: [Span<T>], rows
   } by {
     prove every bin in counts.bins {
       0 <= group_of(bin, bands).first <= group_of(bin, bands).last < bands.size
-    } by {
-      group_is_in_bands(bin, bands)
     }
-  }
-
-  prove every at, row in rows { row >= 0 } by {
-    prove 0 <= items_in(counts.bins, bands[at], bands[at]) <= rows[at..at + 1].sum()
   }
 
   prove every last in 0..rows.size {

@@ -56,9 +56,6 @@ pub proof fn assumed_ranks_are_within_bounds<T: Stepped>(
 proof fn wider_bounds_allow(inner: Bounds, outer: Bounds) {
   require outer.least <= inner.least, inner.most <= outer.most
   claim every estimate: F64 { not inner.allows(estimate) or outer.allows(estimate) }
-
-  prove F64(outer.least) <= F64(inner.least)
-  prove F64(inner.most) <= F64(outer.most)
 }
 
 pub proof fn assumed_values_are_within_bounds<T: Stepped>(
@@ -177,7 +174,6 @@ proof fn limited_sums<T: Stepped>(counts: Counts<T>, limits: Span<T>, passes: fn
     count: bin.count,
   })
 
-  prove every span: Span<T> { stated(limited.bins, span) == stated(written, span) }
   same_statements_pass(limited.bins, written, passes)
 }
 

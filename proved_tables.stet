@@ -83,8 +83,6 @@ proof fn bands_add_up<T: HasLeast>(bands: [Span<T>], last: Int, truth: Placement
       bands[0].to_end_of(bands[last]),
       truth,
     )
-  } else {
-    prove identical(bands[0].to_end_of(bands[0]), bands[0])
   }
 }
 

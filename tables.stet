@@ -65,7 +65,6 @@ fn Counts.estimated_rows<T: Stepped>(self, bands: [Span<T>]) -> List<Int>? {
   // This has the units in no band, in the first, in the first two, and so on.
   var units = List.filled(bands.size + 1, i128(0))
   for done, bin in @bins {
-    invariant every each in @bins[..done] { not stops_table(each.span, bands) }
     invariant units.size == bands.size + 1 and units[0] == 0
     invariant units[bands.size] == @bins[..done].sum(each => each.count) * units_per_item
     invariant every last in 0..bands.size {
@@ -114,7 +113,6 @@ fn Bin.running_units<T: Stepped>(self, bands: [Span<T>]) -> List<i128>? {
   all = @count * units_per_item
   var share = i128(0), shares: List<i128> = [0]
   for done, band in bands {
-    invariant not stops_table(@span, bands[..done])
     invariant shares.size == done + 1
       and shares[0] == 0
       and shares[done] == share
@@ -178,9 +176,6 @@ fn Counts.check_bands(self, bands: [Span<T>]) fails BandError<T> {
 
   if bands.is_empty() { fail :no_bands }
   for index, band in bands {
-    invariant are_apart(bands[..index])
-    invariant are_adjoining(bands[..index])
-
     if band.is_empty() { fail :empty_band(index) }
     if index > 0 and bands[index - 1].end != band.start { fail :misplaced_band(index) }
   }
