@@ -98,7 +98,7 @@ Your project's `stet prove` and `stet release` check the other three lines. They
 
 **A subgroup's items must have been counted in the very bins that it names.** If they might have come from another source's overlapping bin, the bounds of the rest don't hold, and `minus` can't tell.
 
-For a `Stepped` type, `estimate_count_in` and `estimate_rank_of` give an F64, and `estimate_value_at` and `estimate_median` give a value of the type. They suppose that each bin's items are spread evenly across it, so they return none if the range cuts an open-ended bin, or if the value falls in one. Past 2^53 items, a count also has no estimate if no F64 lies within its bounds.
+For a `Stepped` type, `estimate_count_in` and `estimate_rank_of` give an F64, and `estimate_value_at` and `estimate_median` give a value of the type. They suppose that each bin's items are spread evenly across it, so they return none if the range cuts an open-ended bin, or if the value falls in one, unless you [assume limits](#assumed-limits). Past 2^53 items, a count also has no estimate if no F64 lies within its bounds.
 
 Each item is estimated at the middle of its share of the room, and the median of an even total is halfway between the two middle items. That's the textbook formula for grouped data, except in two cases:
 
@@ -128,6 +128,8 @@ Both fail with a `BandError`, for the first of these that applies:
 2. `empty_band(index)` or `misplaced_band(index)`, for the first band that's empty, or doesn't begin where the one before ends.
 3. `bin_not_covered(span)`, for the first bin with a value that's in no band, since its items could drop out of the table.
 
+A table takes time for each pair of a bin and a band. With two million bins of Ints, either table of 20 bands takes under a second. With 1,000 bands, the firm one takes about 8 seconds, and the estimated one from 4 to 30, by how much the bins overlap.
+
 ## Assumed limits
 
 `counts.assuming(limits)` takes a span that says how far open ends are supposed to go. What it returns has the five estimates and nothing else: `estimate_table_in`, `estimate_count_in`, `estimate_rank_of`, `estimate_value_at` and `estimate_median`. The counts themselves don't change.
@@ -149,7 +151,13 @@ These are proved for bins of Int, u8, F64, `Decimal(2)`, Date and Text, wherever
 - That span has no `low()`, or no `last()`, just when the bins that are open at that end hold enough items to reach its rank.
 - A count is exact if, and only if, no occupied bin has values both inside and outside the range. An exact count or rank is the true one.
 - If there's an estimated value or median, it's within the firm span.
-- `of`, `plus`, `minus`, `count_in`, `rank_of`, `value_at` and `median` never panic.
+- Both tables are refused exactly when there are no bands, a band is empty or out of place, or a bin has a value in no band.
+- Wherever the items lie, each is in just one band, and each row's true count and running total are within its bounds. Some placement reaches each of those bounds.
+- An estimated table's rows add up to exactly the total, and some one placement of the items in their sources' bins gives all of them at once. That holds with limits or without.
+- Without limits, there's no estimated table exactly when a band's edge cuts a bin that has no width.
+- Limits move only a bin's open ends, to their own edges. An estimate refuses them exactly when a bin is left with no value.
+- With limits, an estimated count, rank, value or median is still within the firm answer that the sources' own bins give.
+- `of`, `plus`, `minus`, `count_in`, `rank_of`, `value_at`, `median` and `table_in` never panic.
 
 For every type that comes with the traits, `least` is proved to be its least value, and a `Stepped` one's positions to be in order, with no gaps. Of the Decimals, that's only proved here for `Decimal(2)`. A type of your own is proved in your project.
 
@@ -162,6 +170,8 @@ For every type that comes with the traits, `least` is proved to be its least val
 
 - The firm answers for other types, which run the same code. Those for i8, u64, F32 and a user's type are compared with a model of all placements, as are those for Int, u8, F64, `Decimal(2)` and Date, with bins at each type's least and greatest values.
 - Where an estimate falls within its bounds, and when there is none. Those for Ints are compared with a model that has no rounding.
+- Which of the possible tables is estimated, that it agrees with `estimate_value_at`, and that joining two bands adds their rows.
+- That an estimate with limits is the one that the sources would have given by writing those edges.
 - The widths of the types that come with the traits. Nothing checks a `width_through` of your own.
-- Printing, the order in which bins are listed, and the details in a failure.
+- Printing, the order in which bins are listed, and the details in a failure, such as which band or bin it names.
 - That an importer's `stet prove` refuses an unsound type, and passes for the usual kinds of edge.
