@@ -24,6 +24,7 @@ None. The owner settled the earlier ones for now, and they're under "Settled rul
 - An estimated row is the estimated count up to its band's end, rounded to the nearest whole number with a half going down, less the same for the band before. So the rows agree with the estimated values at each rank, and joining two bands adds their rows. That works for any total.
 - There's no estimated table if a band's edge cuts a bin that has no width.
 - As in every estimate, each bin's share is first rounded down to 2^-63 of an item. So a count that's over a half by less than that for each bin that's cut can go down too. Rounding it up would disagree with `estimate_value_at`.
+- If a user's type gives widths that are out of order, a bin's share up to one edge is never less than up to the edge before. That keeps rule 10.
 
 ### Assumed limits
 - Any estimate may be given one span of limits. A bin's open end then takes that span's edge, if it has one there, and the estimate is what it would be if the source had written that edge. An edge that a source gave stands.
