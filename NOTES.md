@@ -1,7 +1,7 @@
 # Notes
 
 ## Open questions
-None. The owner settled the earlier ones for now, and they're under "Settled rules and limits".
+1. May a span stop being the key of a Map or a Set? Printing edges as written was to change only the text, and to leave every importer compiling, but Stet allows just one of those. `through(18, 24)` and `until(18, 25)` now print differently, so they stay equal only if Span has its own test for `==`, and such a type can't be a key. They stay equal, since otherwise comparisons and lookups would silently change their answers. So a program that uses a span, or anything that holds one, as a key no longer compiles. It can use `(span.low(), span.last(), span.high())` instead.
 
 ## Rules that must always hold
 1. No item is lost or made up. A total is the exact sum of its sources, in any order of addition.
@@ -11,13 +11,21 @@ None. The owner settled the earlier ones for now, and they're under "Settled rul
 5. The bounds are the tightest there are. Some placement of the items reaches each.
 6. A count is called exact when no occupied bin straddles an end of the range, and only then.
 7. An estimate is given only when it's asked for, and is never outside the firm bounds.
-8. A span's `low()`, `last()`, `high()` and text describe the values that it has.
+8. A span's `low()`, `last()`, `high()` and text describe exactly the values that it has, and its text shows no edge that nobody wrote.
 9. A `Stepped` type's values are numbered in order, with no gaps. It says how they're spaced, and that's never assumed.
 10. An estimated table's rows add up to exactly the total, and some one placement of the items gives all of those rows at once.
 11. A table row's bounds, and its running total's, are firm, and some placement reaches each.
 12. Assumed limits change only estimates, which stay within the firm bounds. Nothing that rests on them is offered as firm.
+13. How a span's edges were written changes only its text. `through(18, 24)` equals `until(18, 25)`, and they're the same bin.
 
 ## Other rules
+### Printing
+- A span prints its edges as they were written, even if it's empty or reaches an end of its type, as u8's "over 255" and "255 and under" do.
+- A firm value or median prints each edge as the bin that it came from does, so it may be "over a to under b". Where bins share an edge, the low one comes from the bin that has that rank in the listed order, and the high one from the bin that has it in the order of their high edges, with ties as listed.
+- If sources wrote one bin in several ways, it prints as one of them did, whatever the order of addition. "a to under b" goes before "a through b", "over a to under b" and "over a through b", in that order. "a and over" goes before "over a", and "under b" before "b and under".
+- After a subtraction, a bin prints as it did in the whole, even if that wording came from the subgroup. A refused subgroup's bin prints as the subgroup has it.
+- Zero and minus zero are the same edge, so a bin that was written with both may print either.
+
 ### Tables
 - Bands are listed lowest first, and each begins just where the one before ends. Both tables refuse, in this order: no bands; the first band that's empty or begins elsewhere, by its index; the first listed bin that has a value in no band.
 - A firm row has its band, the bounds on its count, and the bounds on the items in that band and all earlier ones. That's for any ordered type.
@@ -41,16 +49,13 @@ None. The owner settled the earlier ones for now, and they're under "Settled rul
 - There's no estimated value wherever a bin that's left open has that value, even if it can't matter. With 100 items at 70 and one in `at_least(65)`, the median is firmly 70, and has no estimate without limits.
 - Tuples and lists have only the spans `until` and `at_least`, and Text, Char and Bool also have `below`. For the other forms, a user wraps the value in a type of their own.
 - Only `stet prove` and `stet release` check a user's type. Under `stet run`, a type from 0 whose `least` says 1 finds "exactly 0" of `below(18)`'s items at 0.
-- A span prints in half-open form however it was written, so `through(1s, 2s)` is "1s to under 2.000001s".
 - An estimated count or rank is an F64, so there's none if no F64 is within its bounds, as for exactly 2^53 + 1 items.
 
 ### Bins, spans and estimates
 - A bin with no items is the same as no bin. It isn't listed, and a subgroup's needn't match anything.
-- A span is kept and printed in half-open form, so `through(18, 24)` equals `until(18, 25)` and prints as "18 to under 25". With floats, an included high edge prints as the next float up.
 - An open end isn't the same edge as a type's least or greatest value. For u8, `below(18)` and `until(0, 18)` give the same bounds, but they're different bins, and only the second has estimates.
 - In the answer for a rank or a median, an open end counts as beyond every edge, even one at the type's least or greatest value. With an item each in u8's `at_least(0)` and `through(100, 255)`, the lower is in `through(0, 255)` and the higher in `at_least(100)`.
 - Bins are listed by their low edges, with the open ones first, and then by their high edges.
-- A span with no low edge prints as "any value" if it reaches the type's greatest value, as u8's `at_most(255)` does.
 - A range may be empty, as `until(5, 5)` is, and then holds exactly 0 items.
 - A bin of floats has no estimates, like an open-ended one, if its width is infinite as an F64, or it has its type's greatest finite value.
 - Past 2^53 items, an estimated count or rank is moved to the nearest F64 within its bounds.
