@@ -24,7 +24,6 @@
 - A firm value or median prints each edge as the bin that it came from does, so it may be "over a to under b". Where bins share an edge, the low one comes from the bin that has that rank in the listed order, and the high one from the bin that has it in the order of their high edges, with ties as listed.
 - If sources wrote one bin in several ways, it prints as one of them did, whatever the order of addition. "a to under b" goes before "a through b", "over a to under b" and "over a through b", in that order. "a and over" goes before "over a", and "under b" before "b and under".
 - After a subtraction, a bin prints as it did in the whole, even if that wording came from the subgroup. A refused subgroup's bin prints as the subgroup has it.
-- Zero and minus zero are the same edge, so a bin that was written with both may print either.
 
 ### Tables
 - Bands are listed lowest first, and each begins just where the one before ends. Both tables refuse, in this order: no bands; the first band that's empty or begins elsewhere, by its index; the first listed bin that has a value in no band.

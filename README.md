@@ -35,8 +35,8 @@ test "two surveys of ages" {
   bands = [Span.below(18), Span.through(18, 34), Span.through(35, 64), Span.at_least(65)]
   expect everyone.table_in(bands).map(row => "{row.band} | {row.count} | {row.running_total}") == [
     "under 18 | 0 to 10 | 0 to 10",
-    "18 to under 35 | 54 to 124 | 64 to 124",
-    "35 to under 65 | 0 to 86 | 124 to 150",
+    "18 through 34 | 54 to 124 | 64 to 124",
+    "35 through 64 | 0 to 86 | 124 to 150",
     "65 and over | 0 to 26 | exactly 150",
   ]
 
@@ -114,8 +114,8 @@ Bands are a list of spans, lowest first, each beginning just where the one befor
 | Band | Count | Running total | Estimate |
 |-|-|-|-|
 | under 18 | 0 to 10 | 0 to 10 | 9 |
-| 18 to under 35 | 54 to 124 | 64 to 124 | 90 |
-| 35 to under 65 | 0 to 86 | 124 to 150 | 38 |
+| 18 through 34 | 54 to 124 | 64 to 124 | 90 |
+| 35 through 64 | 0 to 86 | 124 to 150 | 38 |
 | 65 and over | 0 to 26 | exactly 150 | 13 |
 
 `table_in(bands)` is for any ordered type. It gives a `TableRow` for each band, with its `band`, and `Bounds` on its `count` and its `running_total`, which is the items in that band and all earlier ones.

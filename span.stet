@@ -6,20 +6,33 @@ import ./scale { HasLeast, Stepped }
 //
 // Every span is kept in this half-open form, since comparing edges then says exactly whether two
 // spans share a value. With other forms, that depends on whether any value lies between two edges.
+// The edges as they were written are kept beside it, for printing.
 pub type Span<T: Ordered + Copy + Owned> {
   internal readonly start: T,
   internal readonly end: T?,
-  is_open_below: Bool = false,  // No low edge was given, so `start` is T's least value.
-  ceiling: T? = none,  // A high edge that was T's greatest value, so that there's no `end`.
+  low_edge: LowEdge<T> = :at_start,
+  // A high edge that was included. If it's T's greatest value, there's no `end`.
+  ceiling: T? = none,
 } where start == start and (end is none or end is some(edge) and edge == edge and start <= edge)
-  claim if @is_open_below {
+  claim if @low_edge is :open {
     every value: T { not (value < @start) }
   }
-  claim if @ceiling is some(last) {
-    @end is none and last == last and every value: T { not (last < value) }
+  claim if @end is none and @ceiling is some(last) {
+    last == last and every value: T { not (last < value) }
   }
 
-Span is Equal
+// How a span's low edge was written. If it's open, the span starts at T's least value.
+type LowEdge<T: Ordered + Copy + Owned> = open | at_start | over(T)
+
+// Spans are equal however their edges were written, but an open end isn't an edge.
+Span<T> is Equal {
+  fn equals(self, other: Self) -> Bool {
+    @start == other.start
+      and @end == other.end
+      and @is_open_below() == other.is_open_below()
+      and @has_high_edge() == other.has_high_edge()
+  }
+}
 
 pub type EdgeError = reversed | not_a_number
 
@@ -61,7 +74,7 @@ pub fn Span.below<T: HasLeast>(high: T) -> Span<T> fails EdgeError {
     every value: T { result.has(value) == (value < high) }
   }
 
-  Span { ..Span.until(T.least(), high), is_open_below: true }
+  Span { ..Span.until(T.least(), high), low_edge: :open }
 }
 
 // The values from `first` to `last`, including both.
@@ -72,8 +85,7 @@ pub fn Span.through<T: Stepped>(first: T, last: T) -> Span<T> fails EdgeError {
   }
 
   check_edges(first, last)
-  end = next_value(last)
-  Span { start: first, end, ceiling: if end is none { last } else { none } }
+  Span { start: first, end: next_value(last), ceiling: last }
 }
 
 // `last` and all the values below it.
@@ -83,7 +95,7 @@ pub fn Span.at_most<T: Stepped>(last: T) -> Span<T> fails EdgeError {
     every value: T { result.has(value) == (value <= last) }
   }
 
-  Span { ..Span.through(T.least(), last), is_open_below: true }
+  Span { ..Span.through(T.least(), last), low_edge: :open }
 }
 
 // All the values above `low`.
@@ -107,11 +119,11 @@ pub fn Span.above_through<T: Stepped>(low: T, last: T) -> Span<T> fails EdgeErro
 }
 
 fn Span.without_start<T: Stepped>(self) -> Span<T> {
-  proved require not @is_open_below
+  proved require @low_edge is :at_start
 
   // Nothing is above a type's greatest value, so that leaves an empty span.
-  start = next_value(@start) else return Span { start: @start, end: @start }
-  Span { ..self, start }
+  start = next_value(@start) else return Span { ..self, end: @start, low_edge: :over(@start) }
+  Span { ..self, start, low_edge: :over(@start) }
 }
 
 // From this span's low edge to the other's high edge.
@@ -123,8 +135,8 @@ internal fn Span.to_end_of(self, other: Span<T>) -> Span<T> {
 
 // Gives each open end that edge of `limits`, and returns none if no value would be left.
 internal fn Span.limited_by(self, limits: Span<T>) -> Span<T>? {
-  lower = if @is_open_below { limits } else { self }
-  upper = if @end is none and @ceiling is none { limits } else { self }
+  lower = if @is_open_below() { limits } else { self }
+  upper = if @has_high_edge() { self } else { limits }
   if upper.ends_after(lower.start) { lower.to_end_of(upper) } else { none }
 }
 
@@ -148,7 +160,7 @@ fn is_nan<T: Ordered>(value: T) -> Bool { value != value }
 
 // The span's first value, or none if it's open below.
 pub fn Span.low(self) -> T? {
-  if @is_open_below { none } else { @start }
+  if @is_open_below() { none } else { @start }
 }
 
 // The first value past the span, or none if there isn't one, as when it's open above.
@@ -193,11 +205,16 @@ internal fn Span.ends_after(self, value: T) -> Bool {
   value < end
 }
 
+fn Span.is_open_below(self) -> Bool { @low_edge is :open }
+
+fn Span.has_high_edge(self) -> Bool { @end is not none or @ceiling is not none }
+
 internal spec fn Span.is_open_above(self) -> Bool { @end is none and @ceiling is none }
 
 // An open end counts as above an edge at the type's greatest value.
 internal fn Span.ends_before_end_of(self, other: Span<T>) -> Bool {
-  if @end != other.end { is_lower(@end, other.end) } else { is_lower(@ceiling, other.ceiling) }
+  if @end != other.end { return is_lower(@end, other.end) }
+  @has_high_edge() and not other.has_high_edge()
 }
 
 // Compares high edges, where none is above every value.
@@ -210,7 +227,7 @@ fn is_lower<T: Ordered>(a: T?, b: T?) -> Bool {
 // The order that bins are listed in, with those that are open below first. Only equal spans tie.
 internal fn Span.sorts_before(self, other: Span<T>) -> Bool {
   if @start != other.start { return @start < other.start }
-  if @is_open_below != other.is_open_below { return @is_open_below }
+  if @is_open_below() != other.is_open_below() { return @is_open_below() }
   @ends_before_end_of(other)
 }
 
@@ -230,12 +247,27 @@ internal proof fn sorts_before_is_transitive<T: Ordered + Copy + Owned>(
 
 Span<T: Ordered + Copy + Owned + Shown> is Shown {
   fn text(self) -> Text {
-    match (@low(), @high()) {
-      (some(low), some(high)) => "{low} to under {high}"
-      (some(low), none) if @ceiling is some(last) => "{low} through {last}"
-      (some(low), none) => "{low} and over"
-      (none, some(high)) => "under {high}"
-      (none, none) => "any value"
+    match (@low_edge, @high_edge()) {
+      (:at_start, :under(high)) => "{@start} to under {high}"
+      (:at_start, :through(last)) => "{@start} through {last}"
+      (:at_start, :open) => "{@start} and over"
+      (:over(low), :under(high)) => "over {low} to under {high}"
+      (:over(low), :through(last)) => "over {low} through {last}"
+      (:over(low), :open) => "over {low}"
+      (:open, :under(high)) => "under {high}"
+      (:open, :through(last)) => "{last} and under"
+      (:open, :open) => "any value"
     }
   }
+}
+
+type HighEdge<T: Ordered + Copy + Owned> = open | under(T) | through(T)
+
+// How the span's high edge was written.
+fn Span.high_edge(self) -> HighEdge<T> {
+  if @ceiling is some(last) { return :through(last) }
+
+  // A span that's over T's greatest value has an `end` that nobody wrote, to make it empty.
+  if @low_edge is :over(low) and low == @start { return :open }
+  if @end is some(high) { :under(high) } else { :open }
 }

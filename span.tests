@@ -74,13 +74,14 @@ fn read(span: Span<u8>) -> (u8?, u8?, u8?, Text) {
 test "each form reads and prints by its own edges, even at the ends of the type" {
   expect read(Span.until(0, 255)) == (0, 254, 255, "0 to under 255")
   expect read(Span.through(0, 255)) == (0, 255, none, "0 through 255")
-  expect read(Span.above_through(254, 255)) == (255, 255, none, "255 through 255")
+  expect read(Span.above_through(254, 255)) == (255, 255, none, "over 254 through 255")
   expect read(Span.at_least(0)) == (0, none, none, "0 and over")
-  expect read(Span.above(254)) == (255, none, none, "255 and over")
-  expect read(Span.above(255)) == (255, none, 255, "255 to under 255")
+  expect read(Span.above(254)) == (255, none, none, "over 254")
+  expect read(Span.above(255)) == (255, none, 255, "over 255")
+  expect read(Span.above_through(255, 255)) == (255, none, 255, "over 255 through 255")
   expect read(Span.below(0)) == (none, none, 0, "under 0")
-  expect read(Span.at_most(0)) == (none, 0, 1, "under 1")
-  expect read(Span.at_most(255)) == (none, 255, none, "any value")
+  expect read(Span.at_most(0)) == (none, 0, 1, "0 and under")
+  expect read(Span.at_most(255)) == (none, 255, none, "255 and under")
 }
 
 expect "{EdgeError.reversed}" == "a span's low edge is above its high edge"

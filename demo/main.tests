@@ -7,19 +7,19 @@ test "the demo reports on both surveys, with and without the students, and print
   expect stdout.out.utf8_lossy().lines() == [
     "Both surveys: 150 people",
     "  under 18: 0 to 10 (no estimate)",
-    "  20 to under 30: 40 to 84 (estimate 60)",
+    "  20 through 29: 40 to 84 (estimate 60)",
     "  40 and over: exactly 26 (estimate 26)",
-    "  median age: 25 to under 40 (estimate 30)",
+    "  median age: 25 through 39 (estimate 30)",
     "Without the students: 140 people",
     "  under 18: 0 to 10 (no estimate)",
-    "  20 to under 30: 40 to 74 (estimate 54)",
+    "  20 through 29: 40 to 74 (estimate 54)",
     "  40 and over: exactly 26 (estimate 26)",
-    "  median age: 25 to under 40 (estimate 30)",
+    "  median age: 25 through 39 (estimate 30)",
     "Both surveys, with estimates that assume ages of 0 to under 90:",
-    "  Band            Count      Running total  Estimate",
-    "  under 18        0 to 10    0 to 10        9",
-    "  18 to under 35  54 to 124  64 to 124      90",
-    "  35 to under 65  0 to 86    124 to 150     38",
-    "  65 and over     0 to 26    exactly 150    13",
+    "  Band           Count      Running total  Estimate",
+    "  under 18       0 to 10    0 to 10        9",
+    "  18 through 34  54 to 124  64 to 124      90",
+    "  35 through 64  0 to 86    124 to 150     38",
+    "  65 and over    0 to 26    exactly 150    13",
   ]
 }

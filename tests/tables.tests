@@ -9,8 +9,8 @@ test "the surveys by decade" {
   bands = [Span.below(20), Span.through(20, 29), Span.through(30, 39), Span.at_least(40)]
   expect printed(surveys().table_in(bands)) == [
     "under 20 | 10 to 24 | 10 to 24",
-    "20 to under 30 | 40 to 84 | 64 to 94",
-    "30 to under 40 | 30 to 60 | exactly 124",
+    "20 through 29 | 40 to 84 | 64 to 94",
+    "30 through 39 | 30 to 60 | exactly 124",
     "40 and over | exactly 26 | exactly 150",
   ]
 }

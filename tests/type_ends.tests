@@ -60,6 +60,45 @@ fn places(first: Int, last: Int) -> List<Int> { List.filled_by(last - first + 1,
 
 fn Form.is_empty(self) -> Bool { not places(0, 8).any(place => @holds(place)) }
 
+// The lowest and highest places that a bin reaches.
+fn Form.ends(self) -> (Int, Int) {
+  reached = places(-1, 9).filter(place => @holds(place))
+  (reached[0], reached[reached.size - 1])
+}
+
+// The text of a span that has one form's low edge and another's high edge.
+fn text_of<T: Shown>(lower: Form, upper: Form, values: [T]) -> Text {
+  (low, if_open_above) = match lower {
+    :until(a, b) | :through(a, b) => ("{values[in_order(a, b).0]}", " and over")
+    :above_through(a, b) => ("over {values[in_order(a, b).0]}", "")
+    :at_least(edge) => ("{values[edge.place]}", " and over")
+    :above(edge) => ("over {values[edge.place]}", "")
+    :below(_) | :at_most(_) => ("", "")
+  }
+
+  (high, is_included) = match upper {
+    :until(a, b) => (in_order(a, b).1, false)
+    :through(a, b) | :above_through(a, b) => (in_order(a, b).1, true)
+    :below(edge) => (edge.place, false)
+    :at_most(edge) => (edge.place, true)
+    :at_least(_) | :above(_) => return if low == "" { "any value" } else { low + if_open_above }
+  }
+
+  match (low, is_included) {
+    ("", false) => "under {values[high]}"
+    ("", true) => "{values[high]} and under"
+    (_, false) => "{low} to under {values[high]}"
+    (_, true) => "{low} through {values[high]}"
+  }
+}
+
+// The bin of each item as it's listed, where forms with the same ends are one bin.
+fn listed(items: [Form]) -> List<Form> {
+  items
+    .map(item => items.filter(other => other.ends() == item.ends())[0])
+    .sorted_by(item => item.ends())
+}
+
 // Each way to put the items at these places, sorted.
 fn placements(items: [Form], allowed: [Int]) -> List<List<Int>> {
   var found: List<List<Int>> = [[]]
@@ -71,11 +110,13 @@ fn placements(items: [Form], allowed: [Int]) -> List<List<Int>> {
   found.map(placed => placed.sorted())
 }
 
-// The places that an item or a median can take, and how far open ends let it reach.
-data Reach { places: List<Int>, lowest: Int, highest: Int }
+// The places that an item or a median can take, and how far open ends let it reach. `lower` and
+// `upper` are the bins that its edges come from.
+data Reach { places: List<Int>, lowest: Int, highest: Int, lower: Form, upper: Form }
 
 data Model {
   items: List<Form>,
+  bins: List<Form>,
   range: Form,
   count: Bounds,
   ranks: List<Bounds>,  // One for each place.
@@ -87,12 +128,14 @@ fn extremes(counts: [Int]) -> Bounds {
   Bounds { least: counts.sorted()[0], most: counts.sorted()[counts.size - 1] }
 }
 
-fn reach(real: [List<Int>], extended: [List<Int>], first: Int, last: Int) -> Reach {
+fn reach(items: [Form], real: [List<Int>], extended: [List<Int>], first: Int, last: Int) -> Reach {
   Reach {
     places: places(0, 8)
       .filter(place => real.any(placed => placed[first] <= place <= placed[last])),
     lowest: extended.map(placed => placed[first]).min() else panic("there's a placement"),
     highest: extended.map(placed => placed[last]).max() else panic("there's a placement"),
+    lower: listed(items)[first],
+    upper: listed(items).sorted_by(item => item.ends().1)[last],
   }
 }
 
@@ -101,38 +144,38 @@ fn model_of(forms: [Form], range: Form) -> Model {
   real = placements(items, places(0, 8))
   extended = placements(items, places(-1, 9))
   size = items.size
+  var bins = listed(items)
+  bins.dedup()
   Model {
     items,
+    bins,
     range,
     count: extremes(real.map(placed => Int(placed.count(place => range.holds(place))))),
     ranks: places(0, 8)
       .map(at => extremes(real.map(placed => Int(placed.count(place => place < at))))),
-    at_ranks: List.filled_by(size, rank => reach(real, extended, rank, rank)),
-    median: if size > 0 { reach(real, extended, (size - 1) / 2, size / 2) } else { none },
+    at_ranks: List.filled_by(size, rank => reach(items, real, extended, rank, rank)),
+    median: if size > 0 { reach(items, real, extended, (size - 1) / 2, size / 2) } else { none },
   }
 }
 
 fn check_span<T: Stepped + Shown>(answer: Span<T>?, expected: Reach?, values: [T]) {
   expect (answer is none) == (expected is none)
   span = answer else return
-  Reach { places: reached, lowest, highest } = expected else return
+  Reach { places: reached, lowest, highest, lower, upper } = expected else return
   expect places(0, 8).filter(place => span.has(values[place])) == reached
   expect span.low() == values.get(lowest)
   expect span.last() == values.get(highest)
   expect span.high() == values.get(highest + 1)
-  expect "{span}" == match (lowest, highest) {
-    (-1, 8 | 9) => "any value"
-    (-1, _) => "under {values[highest + 1]}"
-    (_, 9) => "{values[lowest]} and over"
-    (_, 8) => "{values[lowest]} through {values[8]}"
-    else => "{values[lowest]} to under {values[highest + 1]}"
-  }
+  expect lower.ends().0 == lowest and upper.ends().1 == highest
+  expect "{span}" == text_of(lower, upper, values)
 }
 
 fn Model.check<T: Stepped + Shown>(self, values: [T]) {
   counts = Counts.of(@items.map(item => Bin(item.span(values), 1)))
   expect counts.count_in(@range.span(values)) == @count
   expect @range.span(values).is_empty() == @range.is_empty()
+  expect "{@range.span(values)}" == text_of(@range, @range, values)
+  expect counts.bins.map(bin => "{bin.span}") == @bins.map(bin => text_of(bin, bin, values))
   for place, value in values { expect counts.rank_of(value) == @ranks[place] }
   for rank, expected in @at_ranks { check_span(counts.value_at(rank), expected, values) }
   check_span(counts.median(), @median, values)
