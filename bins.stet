@@ -174,6 +174,7 @@ fn merged<T: Ordered + Copy + Owned>(take bins: List<Bin<T>>) -> List<Bin<T>> {
     prove bins[..at].sum(done => done.count) + bin.count <= bins.sum(each => each.count)
 
     if edit distinct_bins.last() is some(last) and last.span == bin.span {
+      last.span = last.span.in_first_wording(bin.span)
       last.count += bin.count
     } else {
       // Importers with float edges need these steps.

@@ -133,6 +133,18 @@ internal fn Span.to_end_of(self, other: Span<T>) -> Span<T> {
   Span { ..self, end: other.end, ceiling: other.ceiling }
 }
 
+// Chooses between two wordings of one span, so that the order of a sum doesn't change its text. It
+// takes both edges from the same one, so the result can be found in some source.
+internal fn Span.in_first_wording(self, other: Span<T>) -> Span<T> {
+  proved require self == other, not @is_empty()
+
+  if @wording_order() <= other.wording_order() { return self }
+  Span { ..self, low_edge: other.low_edge, ceiling: other.ceiling }
+}
+
+// Half-open form comes first.
+fn Span.wording_order(self) -> (Bool, Bool) { (@low_edge is :over(_), @ceiling is not none) }
+
 // Gives each open end that edge of `limits`, and returns none if no value would be left.
 internal fn Span.limited_by(self, limits: Span<T>) -> Span<T>? {
   lower = if @is_open_below() { limits } else { self }

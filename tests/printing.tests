@@ -98,3 +98,30 @@ test "a subgroup may word a bin another way, and the rest keeps the whole's word
   expect refusal_of(() => whole.minus(Counts.of([Bin(Span.above_through(17, 24), 15)])))
     == `the subgroup has 15 items in "over 17 through 24", but the whole has only 14`
 }
+
+// The four wordings of the ages from 18 through 24, of which only an answer has the third.
+fn wordings() -> List<Span<Int>> {
+  nested = Counts.of([Bin(Span.until(0, 25), 1), Bin(Span.above_through(17, 20), 1)])
+  mixed = nested.value_at(1) else panic("there are two items")
+  [Span.until(18, 25), Span.through(18, 24), mixed, Span.above_through(17, 24)]
+}
+
+test "a bin that's worded two ways is still one bin, and prints as one source has it" {
+  (a, b) = (each(0..4), each(0..4))
+  sum = Counts.of([Bin(wordings()[a], 1)]).plus(Counts.of([Bin(wordings()[b], 2)]))
+  texts = ["18 to under 25", "18 through 24", "over 17 to under 25", "over 17 through 24"]
+  expect sum.bins == [Bin(Span.until(18, 25), 3)]
+  expect listed(sum) == [texts[min(a, b)]]
+}
+
+test "open bins that are worded two ways print the same in either order" {
+  bins = [Span.at_most(17), Span.below(18), Span.above(64), Span.at_least(65)].map(s => Bin(s, 1))
+  expect listed(Counts.of(each(bins, bins.reversed()))) == ["under 18", "65 and over"]
+}
+
+test "taking another source's wording doesn't change how an edge reads, even zero's sign" {
+  first = Bin(Span.through(-0.0, 1.0), 1)
+  sum = Counts.of([first, Bin(Span.until(0.0, 1.0000000000000002), 1)])
+  expect listed(sum) == ["0 to under 1.0000000000000002"]
+  expect sum.bins[0].span.low()?.bits() == (-0.0).bits()
+}

@@ -92,10 +92,17 @@ fn text_of<T: Shown>(lower: Form, upper: Form, values: [T]) -> Text {
   }
 }
 
+table precedence(form: Form) -> Int {
+  :until(_, _) or :at_least(_) or :below(_)  => 0
+  :through(_, _) or :above(_) or :at_most(_) => 1
+  :above_through(_, _)                       => 2
+}
+
 // The bin of each item as it's listed, where forms with the same ends are one bin.
 fn listed(items: [Form]) -> List<Form> {
+  preferred = items.sorted_by(precedence)
   items
-    .map(item => items.filter(other => other.ends() == item.ends())[0])
+    .map(item => preferred.filter(other => other.ends() == item.ends())[0])
     .sorted_by(item => item.ends())
 }
 
