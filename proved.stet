@@ -1,11 +1,12 @@
 // The package's promises, stated about the items themselves. This file is only here for its proofs.
 
-part proved_dealing, proved_estimates, proved_limits, proved_tables, proved_types
+part proved_dealing, proved_estimates, proved_limits, proved_printing, proved_tables, proved_types
 
 import time { Date }
 import ./bins {
   Bin, Bounds, Counts, HasLeast, Span, Stepped, are_adjoining, are_apart, could_be_at_most,
-  is_in_order, items_closed_above, items_in, items_open_below, lies_in, must_be_below, stated,
+  has_edges_from, is_in_order, items_closed_above, items_in, items_open_below, lies_in,
+  must_be_below, stated,
 }
 
 // A user reads a span by its edges, so they have to describe the values that it has.

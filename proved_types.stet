@@ -33,6 +33,7 @@ fn use_ordered<T: HasLeast>(given: Given<T>) {
     truth = gathered_at(counts, value)
     low_and_high_give_the_values(range, value)
     edges_read_back(value, value)
+    edges_are_kept_as_written(value, value)
     count_bounds_are_firm(counts, range, truth)
     least_count_is_reached(counts, range)
     most_count_is_reached(counts, range)
@@ -42,6 +43,7 @@ fn use_ordered<T: HasLeast>(given: Given<T>) {
     values_are_firm(counts, rank, value, truth)
     values_are_reached(counts, rank, value)
     answers_open_below(counts, rank)
+    answers_print_edges_of_bins(counts, rank)
     if counts.is_covered_by(bands) and 0 <= rank < bands.size {
       no_item_drops_out(counts, bands, truth)
       row_bounds_are_firm(counts, bands, rank, truth)
@@ -72,6 +74,7 @@ fn use_stepped<T: Stepped>(given: Given<T>) {
   proof if value == value {
     last_is_the_greatest_value(range, value)
     inclusive_edges_read_back(value, value)
+    inclusive_edges_are_kept_as_written(value, value)
     answers_open_above(counts, rank)
     if counts.is_covered_by(bands) and counts.estimate_table_in(bands) is some(rows) {
       estimated_rows_are_possible(counts, bands, rows)

@@ -75,6 +75,7 @@ fn Counts.values_between_ranks(self, first: Int, last: Int) -> Span<T> {
   claim not result.is_empty()
   claim (result.low() is none) == (first < items_open_below(@bins))
   claim result.is_open_above() == (items_closed_above(@bins) <= last)
+  claim has_edges_from(result, @bins)
 
   lowest = span_by_start(@bins, first)
   highest = span_by_end(@bins, last)
@@ -91,6 +92,7 @@ fn span_by_start<T: Ordered + Copy + Owned>(bins: [Bin<T>], rank: Int) -> Span<T
 
   claim must_be_below(bins, result.start) <= rank
   claim (result.low() is none) == (rank < items_open_below(bins))
+  claim any bin in bins { identical(bin.span, result) }
 
   at = find_item(bins, rank)
   prove every bin in bins[at..] { bin.span.ends_after(bins[at].span.start) }
@@ -106,6 +108,7 @@ fn span_by_end<T: Ordered + Copy + Owned>(bins: [Bin<T>], rank: Int) -> Span<T> 
   }
 
   claim result.is_open_above() == (items_closed_above(bins) <= rank)
+  claim any bin in bins { identical(bin.span, result) }
 
   by_end = sorted_by_end(bins)
   at = find_item(by_end, rank)
@@ -200,4 +203,11 @@ internal spec fn items_open_below<T: Ordered + Copy + Owned>(bins: [Bin<T>]) -> 
 
 internal spec fn items_closed_above<T: Ordered + Copy + Owned>(bins: [Bin<T>]) -> Int {
   bins.sum(bin => if bin.span.is_open_above() { 0 } else { bin.count })
+}
+
+// Whether each of the span's edges prints as that of some bin does.
+internal spec fn has_edges_from<T: Ordered + Copy + Owned>(span: Span<T>, bins: [Bin<T>]) -> Bool {
+  (any bin in bins {
+    bin.span.low_edge == span.low_edge and bin.span.start == span.start
+  }) and any bin in bins { bin.span.high_edge() == span.high_edge() }
 }

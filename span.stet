@@ -10,7 +10,7 @@ import ./scale { HasLeast, Stepped }
 pub type Span<T: Ordered + Copy + Owned> {
   internal readonly start: T,
   internal readonly end: T?,
-  low_edge: LowEdge<T> = :at_start,
+  internal readonly low_edge: LowEdge<T> = :at_start,
   // A high edge that was included. If it's T's greatest value, there's no `end`.
   ceiling: T? = none,
 } where start == start and (end is none or end is some(edge) and edge == edge and start <= edge)
@@ -20,9 +20,10 @@ pub type Span<T: Ordered + Copy + Owned> {
   claim if @end is none and @ceiling is some(last) {
     last == last and every value: T { not (last < value) }
   }
+  claim @is_described_by_its_text()
 
 // How a span's low edge was written. If it's open, the span starts at T's least value.
-type LowEdge<T: Ordered + Copy + Owned> = open | at_start | over(T)
+internal type LowEdge<T: Ordered + Copy + Owned> = open | at_start | over(T)
 
 // Spans are equal however their edges were written, but an open end isn't an edge.
 Span<T> is Equal {
@@ -130,13 +131,20 @@ fn Span.without_start<T: Stepped>(self) -> Span<T> {
 internal fn Span.to_end_of(self, other: Span<T>) -> Span<T> {
   require other.ends_after(@start)
 
-  Span { ..self, end: other.end, ceiling: other.ceiling }
+  // Assumed limits may be empty. Their wording is dropped, since u8's "over 255" starts at 255.
+  Span {
+    start: @start,
+    end: other.end,
+    low_edge: if @low_edge is :over(_) and @is_empty() { :at_start } else { @low_edge },
+    ceiling: if other.is_empty() { none } else { other.ceiling },
+  }
 }
 
 // Chooses between two wordings of one span, so that the order of a sum doesn't change its text. It
 // takes both edges from the same one, so the result can be found in some source.
 internal fn Span.in_first_wording(self, other: Span<T>) -> Span<T> {
   proved require self == other, not @is_empty()
+  claim result == self
 
   if @wording_order() <= other.wording_order() { return self }
   Span { ..self, low_edge: other.low_edge, ceiling: other.ceiling }
@@ -273,13 +281,38 @@ Span<T: Ordered + Copy + Owned + Shown> is Shown {
   }
 }
 
-type HighEdge<T: Ordered + Copy + Owned> = open | under(T) | through(T)
+internal type HighEdge<T: Ordered + Copy + Owned> = open | under(T) | through(T)
 
 // How the span's high edge was written.
-fn Span.high_edge(self) -> HighEdge<T> {
+internal fn Span.high_edge(self) -> HighEdge<T> {
   if @ceiling is some(last) { return :through(last) }
 
   // A span that's over T's greatest value has an `end` that nobody wrote, to make it empty.
   if @low_edge is :over(low) and low == @start { return :open }
   if @end is some(high) { :under(high) } else { :open }
+}
+
+// Whether the edges that are printed describe exactly the values that it has.
+spec fn Span.is_described_by_its_text(self) -> Bool {
+  opaque
+
+  every value: T {
+    if value == value { @has(value) == @is_within_written_edges(value) }
+  }
+}
+
+spec fn Span.is_within_written_edges(self, value: T) -> Bool {
+  passes_low = match @low_edge {
+    :open => true
+    :at_start => @start <= value
+    :over(low) => low < value
+  }
+
+  passes_high = match @high_edge() {
+    :open => true
+    :under(high) => value < high
+    :through(last) => value <= last
+  }
+
+  passes_low and passes_high
 }

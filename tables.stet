@@ -176,6 +176,8 @@ fn Counts.check_bands(self, bands: [Span<T>]) fails BandError<T> {
 
   if bands.is_empty() { fail :no_bands }
   for index, band in bands {
+    invariant are_adjoining(bands[..index]) and are_apart(bands[..index])
+
     if band.is_empty() { fail :empty_band(index) }
     if index > 0 and bands[index - 1].end != band.start { fail :misplaced_band(index) }
   }

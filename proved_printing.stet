@@ -1,0 +1,31 @@
+// A span's text is made of its `low_edge` and `high_edge()`, so these have to be ones that somebody
+// wrote. That they describe its values is a claim on Span itself.
+
+part of proved
+
+pub proof fn edges_are_kept_as_written<T: HasLeast>(low: T, high: T) {
+  require low <= high
+  claim prints_from(Span.until(low, high), low)
+    and Span.until(low, high).high_edge() == :under(high)
+  claim prints_from(Span.at_least(low), low) and Span.at_least(low).high_edge() == :open
+  claim Span.below(high).low_edge == :open and Span.below(high).high_edge() == :under(high)
+}
+
+pub proof fn inclusive_edges_are_kept_as_written<T: Stepped>(low: T, last: T) {
+  require low <= last
+  claim prints_from(Span.through(low, last), low)
+  claim Span.through(low, last).high_edge() == :through(last)
+  claim Span.above_through(low, last).low_edge == :over(low)
+  claim Span.above_through(low, last).high_edge() == :through(last)
+  claim Span.above(low).low_edge == :over(low) and Span.above(low).high_edge() == :open
+  claim Span.at_most(last).low_edge == :open and Span.at_most(last).high_edge() == :through(last)
+}
+
+spec fn prints_from<T: HasLeast>(span: Span<T>, low: T) -> Bool {
+  span.low_edge == :at_start and span.start == low
+}
+
+pub proof fn answers_print_edges_of_bins<T: HasLeast>(counts: Counts<T>, rank: Int) {
+  claim if counts.value_at(rank) is some(span) { has_edges_from(span, counts.bins) }
+  claim if counts.median() is some(span) { has_edges_from(span, counts.bins) }
+}
