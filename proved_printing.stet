@@ -29,3 +29,8 @@ pub proof fn answers_print_edges_of_bins<T: HasLeast>(counts: Counts<T>, rank: I
   claim if counts.value_at(rank) is some(span) { has_edges_from(span, counts.bins) }
   claim if counts.median() is some(span) { has_edges_from(span, counts.bins) }
 }
+
+// Wording plays no part in `==`, so what a span reads as can stand in for it as a key.
+pub proof fn equal_if_they_read_alike<T: Stepped>(a: Span<T>, b: Span<T>) {
+  claim (a == b) == (a.low() == b.low() and a.last() == b.last() and a.high() == b.high())
+}

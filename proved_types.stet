@@ -75,6 +75,7 @@ fn use_stepped<T: Stepped>(given: Given<T>) {
     last_is_the_greatest_value(range, value)
     inclusive_edges_read_back(value, value)
     inclusive_edges_are_kept_as_written(value, value)
+    equal_if_they_read_alike(range, range)
     answers_open_above(counts, rank)
     if counts.is_covered_by(bands) and counts.estimate_table_in(bands) is some(rows) {
       estimated_rows_are_possible(counts, bands, rows)

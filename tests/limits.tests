@@ -100,6 +100,13 @@ test "limits may be empty, since only their edges are used" {
   expect counts.assuming(Span.until(50, 50)).estimate_table_in(bands_at([45, 55])) == [10, 15, 5]
 }
 
+test "limits that are over a type's greatest value have both edges there, however they're worded" {
+  limits = each(Span<u8>.until(255, 255), Span<u8>.above(255), Span<u8>.above_through(255, 255))
+  counts = Counts.of([Bin(Span<u8>.at_least(245), 10), Bin(Span<u8>.at_most(255), 1)])
+  expect counts.assuming(limits).estimate_rank_of(255) == 10.0
+  expect counts.assuming(limits).estimate_value_at(10) == 255
+}
+
 // What the source would have written, or none if that has no value.
 fn rewritten(shape: Shape, limits: Shape) -> Span<Int>? {
   (low, high) = (span_of(limits).low(), span_of(limits).high())

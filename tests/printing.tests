@@ -125,3 +125,9 @@ test "taking another source's wording doesn't change how an edge reads, even zer
   expect listed(sum) == ["0 to under 1.0000000000000002"]
   expect sum.bins[0].span.low()?.bits() == (-0.0).bits()
 }
+
+test "a span's first, last and next values make a key that ignores its wording" {
+  spans = wordings() + [Span.below(25), Span.through(Int.min_value(), 24)]
+  expect Set.of(spans.map(span => (span.low(), span.last(), span.high()))).size == 3
+  expect wordings().all(span => span == spans[0])
+}
