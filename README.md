@@ -52,17 +52,21 @@ test "two surveys of ages" {
 
 A `Span` is a bin's edges, a range to ask about, or the values that an answer could have.
 
-| Span | Has each x where | Its type has to be |
-|-|-|-|
-| `until(a, b)` | a ≤ x < b | ordered |
-| `at_least(a)` | a ≤ x | ordered |
-| `below(b)` | x < b | `HasLeast` |
-| `through(a, b)` | a ≤ x ≤ b | `Stepped` |
-| `above_through(a, b)` | a < x ≤ b | `Stepped` |
-| `at_most(b)` | x ≤ b | `Stepped` |
-| `above(a)` | a < x | `Stepped` |
+| Span | Has each x where | Prints as | Its type has to be |
+|-|-|-|-|
+| `until(a, b)` | a ≤ x < b | a to under b | ordered |
+| `at_least(a)` | a ≤ x | a and over | ordered |
+| `below(b)` | x < b | under b | `HasLeast` |
+| `through(a, b)` | a ≤ x ≤ b | a through b | `Stepped` |
+| `above_through(a, b)` | a < x ≤ b | over a through b | `Stepped` |
+| `at_most(b)` | x ≤ b | b and under | `Stepped` |
+| `above(a)` | a < x | over a | `Stepped` |
 
 They fail on reversed edges or a NaN. Read a span with `low()`, `last()`, `high()` (the first value past it) and `has(x)`.
+
+A span prints its edges as they were written, whether it's a bin, a band or part of a refusal. The answer of `value_at` or `median` prints each edge as the bin that it came from does, so it may also be "over a to under b", or "any value" if it's open at both ends.
+
+Wording changes only the text. `through(18, 24)` equals `until(18, 25)`, and a sum makes them one bin, which prints as one of its sources wrote it. Because of that, **a span can't be the key of a Map or a Set,** and nor can anything that holds one. Use `(span.low(), span.last(), span.high())`, without `last()` if the type isn't `Stepped`.
 
 Integers of up to 64 bits, floats, Decimals, Date, Moment and Duration have both traits. Text, Char, Bool and i128 are `HasLeast`. For text, name the type, as in `Span<Text>.below("m")`. Tight bounds depend on where a type's values start and which comes next, so a type of your own says that:
 
@@ -144,6 +148,8 @@ These are proved for bins of Int, u8, F64, `Decimal(2)`, Date and Text, wherever
 
 - Each way of writing a span has just the values in the table above, and it's refused only for reversed edges or a NaN.
 - A span's `low()`, `last()` and `high()` describe the values that it has. An included edge reads back as it was given, as does the high edge of `until` or `below`, and an open end reads as none.
+- The edges that a span prints describe exactly the values that it has. They're the ones that were written, and the answer of `value_at` or `median` takes each from one of the bins. Putting them into words is only tested.
+- Two spans of a `Stepped` type are equal just when their `low()`, `last()` and `high()` are, whatever their wording.
 - A sum's total, and its count for each pair of edges, are exactly its sources' added up. Swapping or regrouping the sources gives an equal sum. It's refused only if the total doesn't fit.
 - Subtracting takes exactly the subgroup's counts from the bins with the same edges. It's refused exactly when those don't hold enough.
 - Wherever the items lie in their bins, the true count, rank, value at a rank and median are within the answer.
@@ -173,5 +179,6 @@ For every type that comes with the traits, `least` is proved to be its least val
 - Which of the possible tables is estimated, that it agrees with `estimate_value_at`, and that joining two bands adds their rows.
 - That an estimate with limits is the one that the sources would have given by writing those edges.
 - The widths of the types that come with the traits. Nothing checks a `width_through` of your own.
-- Printing, the order in which bins are listed, and the details in a failure, such as which band or bin it names.
+- The words of a span's text, that sums, subtraction and tables keep a source's wording, and which wording is shown where sources differ.
+- Other printing, the order in which bins are listed, and the details in a failure, such as which band or bin it names.
 - That an importer's `stet prove` refuses an unsound type, and passes for the usual kinds of edge.

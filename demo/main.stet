@@ -26,6 +26,7 @@ fn main() {
 
   bands = [Span.below(18), Span.through(18, 34), Span.through(35, 64), Span.at_least(65)]
   print_table(everyone, bands, Span.until(0, 90))
+  print_rainfall()
 }
 
 fn report(title: Str, ages: Counts<Int>) {
@@ -49,6 +50,19 @@ fn print_table(ages: Counts<Int>, bands: [Span<Int>], limits: Span<Int>) {
 
   Console.print("Both surveys, with estimates that assume ages of {limits}:")
   for line in unicode.format_table(lines, []).lines() { Console.print("  {line}") }
+}
+
+// This source includes each class's high edge, and its classes print as it wrote them.
+fn print_rainfall() {
+  days = Counts.of([
+    Bin(Span.above_through(0.0, 10.0), 3),
+    Bin(Span.above_through(10.0, 25.0), 5),
+    Bin(Span.above(25.0), 1),
+  ])
+
+  Console.print("Wet days, by millimeters of rain:")
+  for bin in days.bins { Console.print("  {bin.span}: {bin.count}") }
+  if days.median() is some(median) { Console.print("  median: {median}") }
 }
 
 fn describe<T: Shown>(estimate: T?) -> Text {

@@ -1,6 +1,6 @@
 import system { FakeLog, FakeStdout }
 
-test "the demo reports on both surveys, with and without the students, and prints a table" {
+test "the demo reports on both surveys, with and without the students, and prints two tables" {
   var stdout = FakeStdout.new()
   code = with Console = edit stdout, Log = FakeLog.new() { main() }
   expect code == 0
@@ -21,5 +21,10 @@ test "the demo reports on both surveys, with and without the students, and print
     "  18 through 34  54 to 124  64 to 124      90",
     "  35 through 64  0 to 86    124 to 150     38",
     "  65 and over    0 to 26    exactly 150    13",
+    "Wet days, by millimeters of rain:",
+    "  over 0 through 10: 3",
+    "  over 10 through 25: 5",
+    "  over 25: 1",
+    "  median: over 10 through 25",
   ]
 }
