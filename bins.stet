@@ -215,8 +215,10 @@ fn sort_by_edges<T: Ordered + Copy + Owned>(edit bins: List<Bin<T>>) {
       }
     }
   } by {
-    // Importers with float edges need these too.
+    // Importers with float edges need this too.
     spans.sorts_before_is_total(a.span, b.span)
+
+    // They need this as well, though the package's own proof doesn't.
     spans.sorts_before_is_transitive(b.span, a.span, c.span)
   }
 

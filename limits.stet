@@ -73,8 +73,10 @@ internal fn Assumed.limited_counts(self) -> Counts<T> fails OutsideLimits<T> {
 
   var limited = List<Bin<T>>()
   for done, bin in @counts.bins {
-    // Each bin keeps its items, and is left with a value.
+    // Each bin is left with a value.
     invariant every kept in limited { kept.count > 0 and not kept.span.is_empty() }
+
+    // Each keeps its items.
     invariant limited.sum(kept => kept.count) == @counts.bins[..done].sum(each => each.count)
     invariant every span: Span<T> {
       stated(limited, span)

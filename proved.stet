@@ -247,8 +247,10 @@ proof fn equal_if_same_bins<T: HasLeast>(a: [Bin<T>], b: [Bin<T>]) {
   claim a == b
 
   if a.size > 0 and b.size > 0 {
-    // Each list starts with the lowest bin, and the rest follows by induction.
+    // Each list starts with the lowest bin.
     prove a[0] == b[0]
+
+    // The rest have the same bins, and so are equal by induction.
     prove every at in 1..b.size { b[at] != a[0] and a.has(b[at]) }
     equal_if_same_bins(a[1..], b[1..])
   }

@@ -120,8 +120,10 @@ proof fn room_is_left_in(groups: [Group], rows: [Int], row: Int, at: Int, first:
       prove confined(rest, first, last) <= confined(rest, 0, last)
       prove rows[..first].sum() == 0
     } else {
-      // No group that has begun ends in this run, so its items all fit after the row.
+      // No group that has begun ends in this run.
       prove confined(groups, first, last) == confined(groups, row + 1, last)
+
+      // So its items all fit after the row.
       prove confined(groups, row + 1, last) <= rows[row + 1..last + 1].sum()
       prove rows[first..row].sum() == 0
     }

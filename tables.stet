@@ -176,6 +176,7 @@ fn Counts.check_bands(self, bands: [Span<T>]) fails BandError<T> {
 
   if bands.is_empty() { fail :no_bands }
   for index, band in bands {
+    // The bands so far are in order. The prover doesn't always find this for itself.
     invariant are_adjoining(bands[..index]) and are_apart(bands[..index])
 
     if band.is_empty() { fail :empty_band(index) }
