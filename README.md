@@ -144,37 +144,37 @@ A table takes time for each pair of a bin and a band. With two million bins of I
 
 ## What's proved
 
-These are proved for bins of Int, u8, F64, `Decimal(2)`, Date and Text, wherever the type has the call. They're about the calls that return.
+These are proved for bins of Int, u8, F64, `Decimal(2)`, Date and Text, wherever the type has the call. Other types, including your own, run the same code, but their answers are only tested.
 
 - Each way of writing a span has just the values in the table above, and it's refused only for reversed edges or a NaN.
 - A span's `low()`, `last()` and `high()` describe the values that it has. An included edge reads back as it was given, as does the high edge of `until` or `below`, and an open end reads as none.
-- The edges that a span prints describe exactly the values that it has. They're the ones that were written, and the answer of `value_at` or `median` takes each from one of the bins. Putting them into words is only tested.
+- The edges that a span prints describe exactly the values that it has. A new span keeps the edges that you wrote, and the answer of `value_at` or `median` takes each from one of the bins. Putting them into words is only tested.
 - Two spans of a `Stepped` type are equal just when their `low()`, `last()` and `high()` are, whatever their wording.
 - A sum's total, and its count for each pair of edges, are exactly its sources' added up. Swapping or regrouping the sources gives an equal sum. It's refused only if the total doesn't fit.
 - Subtracting takes exactly the subgroup's counts from the bins with the same edges. It's refused exactly when those don't hold enough.
 - Wherever the items lie in their bins, the true count, rank, value at a rank and median are within the answer.
 - Some placement of the items reaches each bound of a count or a rank, and each value in the span from `value_at` or `median`.
-- That span has no `low()`, or no `last()`, just when the bins that are open at that end hold enough items to reach its rank.
+- A value or a median is open below just when bins that are open below hold enough items to include that rank. The same goes for above, counting from the top.
 - A count is exact if, and only if, no occupied bin has values both inside and outside the range. An exact count or rank is the true one.
 - If there's an estimated value or median, it's within the firm span.
 - Both tables are refused exactly when there are no bands, a band is empty or out of place, or a bin has a value in no band.
 - Wherever the items lie, each is in just one band, and each row's true count and running total are within its bounds. Some placement reaches each of those bounds.
 - An estimated table's rows add up to exactly the total, and some one placement of the items in their sources' bins gives all of them at once. That holds with limits or without.
-- Without limits, there's no estimated table exactly when a band's edge cuts a bin that has no width.
+- Without limits, an estimated table is none exactly when a band's edge cuts a bin that has no width. Which bins have none, such as the open-ended ones, is only tested.
 - Limits move only a bin's open ends, to their own edges. An estimate refuses them exactly when a bin is left with no value.
-- With limits, an estimated count, rank, value or median is still within the firm answer that the sources' own bins give.
-- `of`, `plus`, `minus`, `count_in`, `rank_of`, `value_at`, `median` and `table_in` never panic.
+- With limits, an estimate is still within the firm answer that the sources' own bins give. For a count or a rank, that rests on a check at run time, described below.
+- `of`, `plus`, `minus`, `count_in`, `rank_of`, `value_at`, `median` and `table_in` never panic. For any other call, the rules above hold if it returns.
 
-For every type that comes with the traits, `least` is proved to be its least value, and a `Stepped` one's positions to be in order, with no gaps. Of the Decimals, that's only proved here for `Decimal(2)`. A type of your own is proved in your project.
+For every type that comes with the traits, `least` is proved to be its least value, and a `Stepped` one's positions to be in order, with no gaps. Of the Decimals, that's only proved here for `Decimal(2)`. For a type of your own, your project's `stet prove` checks those same two things.
 
 ## What's checked at run time
 
-- An estimated count or rank is checked against its exact bounds on every call, and it's proved that no other is returned. Below 2^53 items, it's also proved that this check drops no number.
-- Making or reading a span, and estimating, keep any checks for overflow that the compiler can't rule out.
+- An estimated count or rank is checked against its firm bounds on every call, and moved inside them if it's outside. It's proved that none outside them is returned, and that below 2^53 items the check never turns a number into none.
+- Making or reading a span, and estimating, aren't proved never to panic. They keep any checks, as for overflow, that the compiler can't rule out.
 
 ## What's only tested
 
-- The firm answers for other types, which run the same code. Those for i8, u64, F32 and a user's type are compared with a model of all placements, as are those for Int, u8, F64, `Decimal(2)` and Date, with bins at each type's least and greatest values.
+- The firm answers for other types. Those for i8, u64, F32 and a user's type are compared with a model of all placements, as are those for Int, u8, F64, `Decimal(2)` and Date, with bins at each type's least and greatest values.
 - Where an estimate falls within its bounds, and when there is none. Those for Ints are compared with a model that has no rounding.
 - Which of the possible tables is estimated, that it agrees with `estimate_value_at`, and that joining two bands adds their rows.
 - That an estimate with limits is the one that the sources would have given by writing those edges.
