@@ -35,3 +35,47 @@ README.md or NOTES.md names each of these gaps. I saw each, and it could hurt a 
 4. **With floats, a rounding error can move a whole item in an estimated table.** Cut 5 items in `above_through(10.0, 25.0)` into `at_most(17.5)` and `above(17.5)`. The rows are 3 and 2, though a half is to go down, as it does for the same table in half-open form, which has 2 and 3. Such errors also show in print: 101 items in `until(-10.0, 10.0)` have an estimated median of 8.881784197001252e-16.
 5. **An estimated median can be far from the textbook's.** With 5 items in `until(0.0, 10.0)` and 5 in `until(10.0, 1000.0)`, it's 59 and not 10.
 6. **A median that's known can have no estimate.** With 100 items at 70 and one in `at_least(65)`, it's firmly "70 through 70", and `estimate_median` is none.
+
+## 2027-01-08, a second review, at 333f71f
+
+I found one new bug, which stops some importers from releasing, and no wrong answer, lost item or panic. The code hasn't changed since the review above, so its bug and its questions are still open.
+
+### What I tried
+I looked where that review didn't, through programs that import the package.
+- 32,000 random chains of `plus` and `minus` against a separate model in exact fractions, with edges of F64, F32, Date, Moment, Duration, u64, `Decimal(2)` and `Decimal(18)`. Refused subgroups, counts, values, medians, their estimates, and estimated medians and tables under limits all agreed, the floats' estimates to within rounding.
+- Times for two million bins of Int, F64, Date, Moment and Text, shuffled, and for numbers and dates also overlapping, and with tied edges. Sums, subtraction and firm answers took at most 0.7 s, or 2.6 s with text, and estimated medians at most 12 s. That's near what README.md says.
+- Importers' `stet prove` or `stet release` with some twenty kinds of edge, among them a ranged Decimal, distinct types, records, arrays and nested lists. A distinct Text with a wrong `least` was refused, as was `below` on a ranged type that has no `least` of its own.
+- The same importers before and after the last ticket, with spans in constants, lists and their own claims.
+- The package's `stet release`, an importer's `stet prove deps`, and the tests as JavaScript and as Wasm. All passed.
+- Printing minus zero in either order of addition, Moments outside the years 0 to 9999, and std's other ordered types.
+
+### Bug: a program whose edges are lists of text can no longer be released
+**Input.** Make a project with `stet new user tool empty`, add the package, and run `stet release` with this as src/main.stet. Its one claim has nothing to do with bins.
+
+```stet
+import local/bins { Bin, Counts, Span }
+
+fn larger(a: Int, b: Int) -> Int {
+  claim result >= a
+  max(a, b)
+}
+
+fn main() {
+  counts = Counts.of([Bin(Span<List<Text>>.until(["a"], ["m"]), larger(1, 2))])
+  if counts.median() is some(median) { Console.print("{median}") }
+}
+```
+
+**Right answer.** It's released. SPEC.md allows bins over any ordered type, NOTES.md names lists among them, and the last ticket was to change only the printed text. With the package as it was before that ticket, at 1d41242, this program is released.
+
+**What it did.** `release: FAILED: 4 claims aren't proved`, all of them the package's: questions.stet:89, 105 and 110, and span.stet:23. `stet prove --fresh --thorough` fails in the same way. `stet run` prints the right median, and `stet build` works.
+- `value_at` fails too, and so does `table_in`, on span.stet:23 alone. A program that only calls `count_in` is released.
+- So do edges of `List<List<Int>>`, or of an ordered record that holds a `List<Text>`. Both were released at 1d41242. `List<Int>`, `List<F64>` and `(Text, Text)` still pass.
+- Without its claim, the program is released. But `stet prove` also failed for one that had no claim, and used README.md's `Age` type for other bins.
+
+### For the owner to decide
+I saw each of these too. None gives a wrong number.
+
+7. **A class that ends at infinity gets no estimate, even with limits.** Histograms of latency often write their last class that way. Take 2 items in `above_through(0.0, 10.0)` and 8 in `above_through(10.0, F64.infinity())`. With the limits `until(0.0, 60.0)`, the estimated median is none, where `above(10.0)` gives 28.75. Nor can that class be subtracted from `above(10.0)`, though they have the same values. Should an infinite edge count as an open end?
+8. **Adding a source and taking it out again can reword your bins.** Start with 14 in `through(18, 24)`, add 4 in `until(18, 25)` and subtract them. What's left prints as "18 to under 25", which its only source never wrote. NOTES.md allows that, but it's the retyping of labels that the last ticket was to end.
+9. **A program that says `must not panic` can't release with the calls that README.md says never panic.** With Int edges, `stet prove` says that `of`, `plus`, `minus`, `count_in` and `median` "may panic". It did at 1d41242 as well, and it may be a limit of the toolchain. Should README.md warn of it?
