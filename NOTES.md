@@ -1,7 +1,7 @@
 # Notes
 
 ## Open questions
-1. May a span stop being the key of a Map or a Set? Printing edges as written was to change only the text, and to leave every importer compiling, but Stet allows just one of those. `through(18, 24)` and `until(18, 25)` now print differently, so they stay equal only if Span has its own test for `==`, and such a type can't be a key. They stay equal, since otherwise comparisons and lookups would silently change their answers. So a program that uses a span, or anything that holds one, as a key no longer compiles. It can use `(span.low(), span.last(), span.high())` instead.
+There are none.
 
 ## Rules that must always hold
 1. No item is lost or made up. A total is the exact sum of its sources, in any order of addition.
@@ -39,6 +39,7 @@
 - Limits are read by their edges, so they may be an empty span. Nothing is above a type's greatest value, so u8's `above(255)` has the edges of `until(255, 255)`.
 
 ### Settled rules and limits
+- Spans stay equal whatever their wording, at the price that neither a span nor anything that holds one can be the key of a Map or a Set.
 - A subgroup needs matching edges. The whole may be a sum of any edges, but each occupied bin of the subgroup has to be one of its bins.
 - A subgroup is taken on the caller's word that its items were counted in the very bins that it names. If they came from another source's overlapping bin, the remainder's bounds don't hold, and the counts can't show that. Say one source has 5 infants in `until(0, 10)`, and another 5 seven-year-olds in `until(5, 20)`. Take out the seven-year-olds as `until(0, 10)`, and the rest has "exactly 0" under 5.
 - Both the rank of a value and the value at a rank are answered.

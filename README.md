@@ -124,7 +124,7 @@ Bands are a list of spans, lowest first, each beginning just where the one befor
 
 `table_in(bands)` is for any ordered type. It gives a `TableRow` for each band, with its `band`, and `Bounds` on its `count` and its `running_total`, which is the items in that band and all earlier ones.
 
-`estimate_table_in(bands)` is for a `Stepped` type, and gives an Int for each band. The estimated count up to each band's end is rounded to the nearest whole number, with a half going down, and a row is that number less the one before. So the rows add up to the total, however large, they agree with `estimate_value_at`, and joining two bands adds their rows. It returns none if a band's edge cuts a bin that has no width, such as an open-ended one.
+`estimate_table_in(bands)` is for a `Stepped` type, and gives an Int for each band. The estimated count up to each band's end is rounded to the nearest whole number, with a half going down, though a rounding error in floats can send it up. A row is that number less the one before. So the rows add up to the total, however large, they agree with `estimate_value_at`, and joining two bands adds their rows. It returns none if a band's edge cuts a bin that has no width, such as an open-ended one.
 
 Both fail with a `BandError`, for the first of these that applies:
 
