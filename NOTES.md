@@ -17,6 +17,7 @@ There are none.
 11. A table row's bounds, and its running total's, are firm, and some placement reaches each.
 12. Assumed limits change only estimates, which stay within the firm bounds. Nothing that rests on them is offered as firm.
 13. How a span's edges were written changes only its text. `through(18, 24)` equals `until(18, 25)`, and they're the same bin.
+14. No estimate spreads items over an endless bin, whether it's open or reaches a float's infinity.
 
 ## Other rules
 ### Printing
@@ -34,7 +35,8 @@ There are none.
 - If a user's type gives widths that are out of order, a bin's share up to one edge is never less than up to the edge before. That keeps rule 10.
 
 ### Assumed limits
-- Any estimate may be given one span of limits. A bin's open end then takes that span's edge, if it has one there, and the estimate is what it would be if the source had written that edge. An edge that a source gave stands.
+- Any estimate may be given one span of limits. A bin's open end then takes that span's edge, if it has one there, and the estimate is what it would be if the source had written that edge. An edge that a source gave stands, unless it's infinite.
+- An infinite end only moves inward, so limits that reach an infinity themselves never add it to a bin that left it out.
 - If that leaves a bin with no value, every estimate is refused, even of a NaN or of a rank that no item has. The refusal names the first such bin, as its source gave it. A table checks its bands first, against the sources' bins.
 - Limits are read by their edges, so they may be an empty span. Nothing is above a type's greatest value, so u8's `above(255)` has the edges of `until(255, 255)`.
 
@@ -57,7 +59,7 @@ There are none.
 - In the answer for a rank or a median, an open end counts as beyond every edge, even one at the type's least or greatest value. With an item each in u8's `at_least(0)` and `through(100, 255)`, the lower is in `through(0, 255)` and the higher in `at_least(100)`.
 - Bins are listed by their low edges, with the open ones first, and then by their high edges.
 - A range may be empty, as `until(5, 5)` is, and then holds exactly 0 items.
-- A bin of floats has no estimates, like an open-ended one, if its width is infinite as an F64, or it has its type's greatest finite value.
+- A bin between two finite floats has no estimates if its width is too large for an F64, and limits don't change that.
 - Past 2^53 items, an estimated count or rank is moved to the nearest F64 within its bounds.
 - An estimated value is rounded down to a value of the type, so a median of Ints is whole. Use F64 edges to get a fraction.
 - An item that falls exactly on a value is estimated there. But widths are F64s, so with floats, or a bin of over 2^53 values, an estimate can be off by a rounding error in its bin's width.

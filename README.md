@@ -104,6 +104,8 @@ Your project's `stet prove` and `stet release` check the other three lines. They
 
 For a `Stepped` type, `estimate_count_in` and `estimate_rank_of` give an F64, and `estimate_value_at` and `estimate_median` give a value of the type. They suppose that each bin's items are spread evenly across it, so they return none if the range cuts an open-ended bin, or if the value falls in one, unless you [assume limits](#assumed-limits). Past 2^53 items, a count also has no estimate if no F64 lies within its bounds.
 
+For estimates alone, a bin of floats is open below if it reaches -Infinity, and open above if it reaches Infinity. That's so whether the infinity is included or not, and so also if the bin has the least or greatest finite float. It goes for a type of your own too, if it has F64's or F32's `position` and `width_through`.
+
 Each item is estimated at the middle of its share of the room, and the median of an even total is halfway between the two middle items. That's the textbook formula for grouped data, except in two cases:
 
 - The middle items are in different bins. With 5 items in `until(0.0, 10.0)` and 5 in `until(10.0, 1000.0)`, they're at 9 and 109, so the estimate is 59 where that formula gives 10.
@@ -139,7 +141,7 @@ A table takes time for each pair of a bin and a band. With two million bins of I
 `counts.assuming(limits)` takes a span that says how far open ends are supposed to go. What it returns has the five estimates and nothing else: `estimate_table_in`, `estimate_count_in`, `estimate_rank_of`, `estimate_value_at` and `estimate_median`. The counts themselves don't change.
 
 - A bin that's open below is taken to have the span's low edge, and one that's open above its high edge. Each estimate is what it would be if the source had written that edge.
-- An edge that a source gave stands, even beyond the limits. Where the limits are themselves open, that end of a bin stays open.
+- A float's infinite end is one of those. Any other edge that a source gave stands, even beyond the limits. Where the limits are themselves open, that end of a bin stays open.
 - If that leaves a bin with no value, every estimate fails with `OutsideLimits`, whose `span` is the first such bin. A table checks its bands before that, against the bins as their sources gave them.
 
 ## What's proved
@@ -161,7 +163,7 @@ These are proved for bins of Int, u8, F64, `Decimal(2)`, Date and Text, wherever
 - Wherever the items lie, each is in just one band, and each row's true count and running total are within its bounds. Some placement reaches each of those bounds.
 - An estimated table's rows add up to exactly the total, and some one placement of the items in their sources' bins gives all of them at once. That holds with limits or without.
 - Without limits, an estimated table is none exactly when a band's edge cuts a bin that has no width. Which bins have none, such as the open-ended ones, is only tested.
-- Limits move only a bin's open ends, to their own edges. An estimate refuses them exactly when a bin is left with no value.
+- Limits move only a bin's open ends, and a float's infinite ones, to their own edges. An estimate refuses them exactly when a bin is left with no value.
 - With limits, an estimate is still within the firm answer that the sources' own bins give. For a count or a rank, that rests on a check at run time, described below.
 - `of`, `plus`, `minus`, `count_in`, `rank_of`, `value_at`, `median` and `table_in` never panic. For any other call, the rules above hold if it returns.
 
@@ -178,6 +180,7 @@ For every type that comes with the traits, `least` is proved to be its least val
 - Where an estimate falls within its bounds, and when there is none. Those for Ints are compared with a model that has no rounding.
 - Which of the possible tables is estimated, that it agrees with `estimate_value_at`, and that joining two bands adds their rows.
 - That an estimate with limits is the one that the sources would have given by writing those edges.
+- That no estimate spreads items over a bin that reaches an infinity, and that its estimates are those of a bin that's written as open.
 - The widths of the types that come with the traits. Nothing checks a `width_through` of your own.
 - The words of a span's text, that sums, subtraction and tables keep a source's wording, and which wording is shown where sources differ.
 - Other printing, the order in which bins are listed, and the details in a failure, such as which band or bin it names.

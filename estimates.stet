@@ -143,8 +143,12 @@ fn in_binary(width: F64) -> (i128, Int) {
   (digits, power - 53)
 }
 
-// Returns none for a span that's open-ended, or as good as that, with a float's infinite width.
+// Returns none for a span that's open-ended, reaches an infinity, or is too wide for an F64.
 fn width_of<T: Stepped>(span: Span<T>) -> F64? {
-  width = (try span.low()).width_through(try span.last())
+  first = try span.low()
+  if scale.reaches_minus_infinity(first) { return none }
+
+  // This is infinite if the span reaches Infinity.
+  width = first.width_through(try span.last())
   if width.is_finite() { width } else { none }
 }

@@ -13,8 +13,8 @@ OutsideLimits<T: Ordered + Copy + Owned + Shown> is Shown {
   fn text(self) -> LogLine { "the assumed limits leave no value in the bin {@span}" }
 }
 
-// For estimates in which each open end of a bin is taken to have that edge of `limits`. An edge
-// that a source gave stands, even beyond them.
+// For estimates in which each open or infinite end of a bin is taken to have that edge of `limits`.
+// Any other edge that a source gave stands, even beyond them.
 pub fn Counts.assuming<T: Stepped>(take self, take limits: Span<T>) -> Assumed<T> {
   Assumed { counts: self, limits }
 }

@@ -8,6 +8,7 @@ import ./bins {
   has_edges_from, is_in_order, items_closed_above, items_in, items_open_below, lies_in,
   must_be_below, stated,
 }
+import ./scale { reaches_infinity, reaches_minus_infinity }
 
 // A user reads a span by its edges, so they have to describe the values that it has.
 pub proof fn low_and_high_give_the_values<T: HasLeast>(span: Span<T>, value: T) {

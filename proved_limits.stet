@@ -5,14 +5,38 @@ part of proved
 pub proof fn only_open_ends_move<T: Stepped>(bin: Span<T>, limits: Span<T>) {
   require not bin.is_empty()
 
-  spec low = if bin.low() is none { limits.low() } else { bin.low() }
-  spec high = if bin.last() is none { limits.high() } else { bin.high() }
+  // An infinite end counts as open, if the limits stop short of it.
+  spec moves_low =
+    not (bin.low() is some(first) and not (reaches_minus_infinity(first) and first < limits.start))
+  spec moves_high =
+    not (bin.last() is some(last) and not (reaches_infinity(last) and not limits.ends_after(last)))
+  spec low = if moves_low { limits.low() } else { bin.low() }
+  spec high = if moves_high { limits.high() } else { bin.high() }
 
   claim (bin.limited_by(limits) is none) == (high is some(end) and end <= (low else T.least()))
   claim if bin.limited_by(limits) is some(span) { span.low() == low and span.high() == high }
   claim if bin.limited_by(limits) is some(span) {
     span.is_open_above() == (bin.is_open_above() and limits.is_open_above())
   }
+}
+
+// Which edges those are.
+pub proof fn only_floats_have_infinite_ends(
+  float: F64,
+  number: Int,
+  byte: u8,
+  money: Usd,
+  day: Date,
+) {
+  require float == float
+  claim reaches_minus_infinity(float) == (float <= -F64.max_value())
+  claim reaches_infinity(float) == (float >= F64.max_value())
+  claim is_finite_edge(number) and is_finite_edge(byte)
+  claim is_finite_edge(money) and is_finite_edge(day)
+}
+
+spec fn is_finite_edge<T: Stepped>(value: T) -> Bool {
+  not reaches_minus_infinity(value) and not reaches_infinity(value)
 }
 
 pub proof fn assumed_counts_are_within_bounds<T: Stepped>(

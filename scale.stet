@@ -181,3 +181,23 @@ pub F32 is HasLeast, Stepped {
 
   fn width_through(self, last: F32) -> F64 { F64(last.nextafter(F32.infinity())) - F64(self) }
 }
+
+// Whether values from `first` on reach -Infinity, as they do from the least finite float too. This
+// goes by a float's positions and widths, so that it also finds them in a user's type of floats.
+internal fn reaches_minus_infinity<T: Stepped>(first: T) -> Bool {
+  least = T.least()
+  bottom = least.position()
+  is_at_end = (bottom == -f64_top - 1 or bottom == -f32_top - 1) and first.position() <= bottom + 1
+  is_at_end and not least.width_through(least).is_finite()
+}
+
+// Whether values through `last` reach Infinity, as they do through the greatest finite float too.
+internal fn reaches_infinity<T: Stepped>(last: T) -> Bool {
+  at = last.position()
+  is_at_end = f64_top <= at <= f64_top + 1 or f32_top <= at <= f32_top + 1
+  is_at_end and not last.width_through(last).is_finite()
+}
+
+// The positions of the greatest finite floats.
+const f64_top: i128 = F64.max_value().position()
+const f32_top: i128 = F32.max_value().position()

@@ -1,6 +1,6 @@
 // Runs of consecutive values, which serve as bins, as the ranges asked about, and as answers.
 
-import ./scale { HasLeast, Stepped }
+import ./scale { HasLeast, Stepped, reaches_infinity, reaches_minus_infinity }
 
 // The values from `start` up to but not including `end`, or from `start` on if there's no end.
 //
@@ -153,10 +153,14 @@ internal fn Span.in_first_wording(self, other: Span<T>) -> Span<T> {
 // Half-open form comes first.
 fn Span.wording_order(self) -> (Bool, Bool) { (@low_edge is :over(_), @ceiling is not none) }
 
-// Gives each open end that edge of `limits`, and returns none if no value would be left.
-internal fn Span.limited_by(self, limits: Span<T>) -> Span<T>? {
-  lower = if @is_open_below() { limits } else { self }
-  upper = if @has_high_edge() { self } else { limits }
+// Gives each open end that edge of `limits`, and returns none if no value would be left. A float's
+// infinite end moves too, but only inward, so that the span gains no value.
+internal fn Span.limited_by<T: Stepped>(self, limits: Span<T>) -> Span<T>? {
+  moves_low = @is_open_below() or (@start < limits.start and reaches_minus_infinity(@start))
+  moves_high = not @has_high_edge()
+    or (is_lower(limits.end, @end) and @last() is some(last) and reaches_infinity(last))
+  lower = if moves_low { limits } else { self }
+  upper = if moves_high { limits } else { self }
   if upper.ends_after(lower.start) { lower.to_end_of(upper) } else { none }
 }
 

@@ -188,6 +188,12 @@ test "the floats next to the least and greatest finite ones are ordinary edges" 
   expect is_near(assumed.estimate_count_in(Span.until(-near / 2.0, near / 4.0)), 6.0)
 }
 
+test "so are the F64s that have the positions of an F32's ends" {
+  tiny = stepped(0.0, Int(F32.max_value().position()))
+  counts = Counts.of([Bin(Span.through(-tiny, tiny), 8)])
+  expect is_near(counts.assuming(Span.until(0.0, 0.0)).estimate_rank_of(0.0), 4.0)
+}
+
 type Dose = Int where 0 <= it <= 100
 
 // On a log scale, 0 is endlessly far from 1.
