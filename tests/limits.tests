@@ -65,7 +65,7 @@ test "a table's bands are checked first, against the bins as their sources gave 
 }
 
 test "limits give an estimate to a median that an open bin overlaps" {
-  counts = Counts.of([Bin(Span.through(70, 70), 100), Bin(Span.at_least(65), 1)])
+  counts = Counts.of([Bin(Span.through(69, 71), 100), Bin(Span.at_least(65), 1)])
   expect counts.estimate_median() is none
   expect counts.assuming(Span.through(0, 99)).estimate_median() == 70
 }
