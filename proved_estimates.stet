@@ -1,6 +1,16 @@
-// What an estimated table says of the items themselves.
+// What the estimates say of the items themselves.
 
 part of proved
+
+// If the firm answer has both edges and just one value, that's the estimate.
+pub proof fn known_values_are_estimated<T: Stepped>(counts: Counts<T>, rank: Int, value: T) {
+  claim if is_just(counts.value_at(rank), value) { counts.estimate_value_at(rank) == value }
+  claim if is_just(counts.median(), value) { counts.estimate_median() == value }
+}
+
+pub spec fn is_just<T: Stepped>(answer: Span<T>?, value: T) -> Bool {
+  answer is some(span) and span.low() == value and span.last() == value
+}
 
 pub proof fn estimated_rows_are_possible<T: Stepped>(
   counts: Counts<T>,

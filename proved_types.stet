@@ -77,6 +77,7 @@ fn use_stepped<T: Stepped>(given: Given<T>) {
     inclusive_edges_are_kept_as_written(value, value)
     equal_if_they_read_alike(range, range)
     answers_open_above(counts, rank)
+    known_values_are_estimated(counts, rank, value)
     if counts.is_covered_by(bands) and counts.estimate_table_in(bands) is some(rows) {
       estimated_rows_are_possible(counts, bands, rows)
     }
