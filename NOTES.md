@@ -48,7 +48,8 @@ There are none.
 - The median of an even number of items is any value from the lower middle item to the upper one.
 - Its estimate is halfway between those two items' estimates, even if they're in different bins.
 - Each middle item is rounded down first, so 100 ages in `until(20, 30)` have an estimated median of 24, and 101 have 25.
-- There's no estimated value wherever a bin that's left open has that value, even if it can't matter. With 100 items at 70 and one in `at_least(65)`, the median is firmly 70, and has no estimate without limits.
+- A firm value or median with both edges and just one value is its own estimate, even if that's an infinity, unless the limits are refused. Otherwise there's no estimated value wherever a bin that's left open has that value.
+- There's no estimated median if the middle items differ, and one of them is at a float's infinite end.
 - Tuples and lists have only the spans `until` and `at_least`, and Text, Char and Bool also have `below`. For the other forms, a user wraps the value in a type of their own.
 - Only `stet prove` and `stet release` check a user's type. Under `stet run`, a type from 0 whose `least` says 1 finds "exactly 0" of `below(18)`'s items at 0.
 - An estimated count or rank is an F64, so there's none if no F64 is within its bounds, as for exactly 2^53 + 1 items.

@@ -102,7 +102,7 @@ Your project's `stet prove` and `stet release` check the other three lines. They
 
 **A subgroup's items must have been counted in the very bins that it names.** If they might have come from another source's overlapping bin, the bounds of the rest don't hold, and `minus` can't tell.
 
-For a `Stepped` type, `estimate_count_in` and `estimate_rank_of` give an F64, and `estimate_value_at` and `estimate_median` give a value of the type. They suppose that each bin's items are spread evenly across it, so they return none if the range cuts an open-ended bin, or if the value falls in one, unless you [assume limits](#assumed-limits). Past 2^53 items, a count also has no estimate if no F64 lies within its bounds.
+For a `Stepped` type, `estimate_count_in` and `estimate_rank_of` give an F64, and `estimate_value_at` and `estimate_median` give a value of the type. They suppose that each bin's items are spread evenly across it, so they return none if the range cuts an open-ended bin, or if the value falls in one, unless you [assume limits](#assumed-limits). But a firm value or median that has both edges and just one value is always its own estimate. Past 2^53 items, a count also has no estimate if no F64 lies within its bounds.
 
 For estimates alone, a bin of floats is open below if it reaches -Infinity, and open above if it reaches Infinity. That's so whether the infinity is included or not, and so also if the bin has the least or greatest finite float. It goes for a type of your own too, if it has F64's or F32's `position` and `width_through`.
 
@@ -158,7 +158,7 @@ These are proved for bins of Int, u8, F64, `Decimal(2)`, Date and Text, wherever
 - Some placement of the items reaches each bound of a count or a rank, and each value in the span from `value_at` or `median`.
 - A value or a median is open below just when bins that are open below hold enough items to include that rank. The same goes for above, counting from the top.
 - A count is exact if, and only if, no occupied bin has values both inside and outside the range. An exact count or rank is the true one.
-- If there's an estimated value or median, it's within the firm span.
+- If there's an estimated value or median, it's within the firm span. Without limits, there is one whenever that span has both edges and just one value.
 - Both tables are refused exactly when there are no bands, a band is empty or out of place, or a bin has a value in no band.
 - Wherever the items lie, each is in just one band, and each row's true count and running total are within its bounds. Some placement reaches each of those bounds.
 - An estimated table's rows add up to exactly the total, and some one placement of the items in their sources' bins gives all of them at once. That holds with limits or without.
@@ -177,7 +177,8 @@ For every type that comes with the traits, `least` is proved to be its least val
 ## What's only tested
 
 - The firm answers for other types. Those for i8, u64, F32 and a user's type are compared with a model of all placements, as are those for Int, u8, F64, `Decimal(2)` and Date, with bins at each type's least and greatest values.
-- Where an estimate falls within its bounds, and when there is none. Those for Ints are compared with a model that has no rounding.
+- That a value which is known is still its own estimate under limits.
+- Where an estimate falls within its bounds, and when else there is none. Those for Ints are compared with a model that has no rounding.
 - Which of the possible tables is estimated, that it agrees with `estimate_value_at`, and that joining two bands adds their rows.
 - That an estimate with limits is the one that the sources would have given by writing those edges.
 - That no estimate spreads items over a bin that reaches an infinity, and that its estimates are those of a bin that's written as open.

@@ -56,12 +56,16 @@ pub fn Counts.estimate_rank_of<T: Stepped>(self, value: T) -> F64? fails EdgeErr
   @estimate_count_in(below)
 }
 
-// An estimate for `value_at`. It's none if there's no such item, or it falls in an open-ended bin.
+// An estimate for `value_at`. It's none if there's no such item, or if its value isn't known and it
+// falls in an open-ended bin.
 pub fn Counts.estimate_value_at<T: Stepped>(self, rank: Int) -> T? {
   claim if result is some(estimate) { @value_at(rank) is some(span) and span.has(estimate) }
 
   span = try @value_at(rank)
-  estimate = last_value_where(try span.low(), try span.last(), value => @item_reaches(rank, value))
+  (first, last) = (try span.low(), try span.last())
+  if first == last { return first }
+
+  estimate = last_value_where(first, last, value => @item_reaches(rank, value))
   is_unknown = @bins.any(bin => bin.span.has(estimate) and width_of(bin.span) is none)
   if is_unknown { none } else { estimate }
 }
@@ -73,6 +77,10 @@ pub fn Counts.estimate_median<T: Stepped>(self) -> T? {
 
   lower = try @estimate_value_at((@total - 1) / 2)
   upper = try @estimate_value_at(@total / 2)
+  if lower == upper { return lower }
+
+  // A value that's known may be infinite, and there's no halfway to that.
+  if scale.reaches_minus_infinity(lower) or scale.reaches_infinity(upper) { return none }
   last_value_where(lower, upper, value => lower.width_through(value) <= value.width_through(upper))
 }
 

@@ -6,6 +6,34 @@ part of proved
 pub proof fn known_values_are_estimated<T: Stepped>(counts: Counts<T>, rank: Int, value: T) {
   claim if is_just(counts.value_at(rank), value) { counts.estimate_value_at(rank) == value }
   claim if is_just(counts.median(), value) { counts.estimate_median() == value }
+
+  if is_just(counts.median(), value) {
+    // Both middle items have that value.
+    (lower, upper) = ((counts.total - 1) / 2, counts.total / 2)
+    middle_item_is_known(counts, lower, value)
+    middle_item_is_known(counts, upper, value)
+    prove counts.estimate_value_at(lower) == value and counts.estimate_value_at(upper) == value
+  }
+}
+
+proof fn middle_item_is_known<T: Stepped>(counts: Counts<T>, rank: Int, value: T) {
+  require is_just(counts.median(), value), (counts.total - 1) / 2 <= rank <= counts.total / 2
+  claim is_just(counts.value_at(rank), value)
+
+  prove counts.total > 0 and 0 <= rank < counts.total
+  if counts.median() is some(median) and counts.value_at(rank) is some(span) {
+    prove span.low() is not none
+    prove not median.is_open_above()
+    prove not span.is_open_above() and not span.is_empty()
+    prove median.has(span.start)
+    last_is_the_greatest_value(median, span.start)
+    prove span.start == value
+    if span.last() is some(last) {
+      last_is_the_greatest_value(span, last)
+      prove median.has(last)
+      last_is_the_greatest_value(median, last)
+    }
+  }
 }
 
 pub spec fn is_just<T: Stepped>(answer: Span<T>?, value: T) -> Bool {
