@@ -134,7 +134,15 @@ Both fail with a `BandError`, for the first of these that applies:
 2. `empty_band(index)` or `misplaced_band(index)`, for the first band that's empty, or doesn't begin where the one before ends.
 3. `bin_not_covered(span)`, for the first bin with a value that's in no band, since its items could drop out of the table.
 
-A table takes time for each pair of a bin and a band. With two million bins of Ints, either table of 20 bands takes under a second. With 1,000 bands, the firm one takes about 8 seconds, and the estimated one from 4 to 30, by how much the bins overlap.
+A firm table's time goes with about the bins plus the bands, however they overlap. So does an estimated one's, plus some 40 nanoseconds each time that a band's edge cuts a bin. These times were measured with Int edges, in a program from `stet build`. Limits add up to about 0.15 s.
+
+| Bins | Bands | How they lie | Firm | Estimated |
+|-|-|-|-|-|
+| 525,600 | 8,760 | A year by the minute, in hours that cut bins | 0.03 s | 0.04 s |
+| 2,000,000 | 20 | The bins are apart | 0.03 s | 0.05 s |
+| 2,000,000 | 1,000 | The bins are apart | 0.1 s | 0.1 s |
+| 2,000,000 | 20 | The bins overlap, and each meets four fifths of the bands | 0.04 s | 1.5 s |
+| 2,000,000 | 1,000 | The same | 0.1 s | 70 s |
 
 ## Assumed limits
 
@@ -182,6 +190,7 @@ For every type that comes with the traits, `least` is proved to be its least val
 - Which of the possible tables is estimated, that it agrees with `estimate_value_at`, and that joining two bands adds their rows.
 - That an estimate with limits is the one that the sources would have given by writing those edges.
 - That no estimate spreads items over a bin that reaches an infinity, and that its estimates are those of a bin that's written as open.
+- That a table is quick with many bins and many bands.
 - The widths of the types that come with the traits. Nothing checks a `width_through` of your own.
 - The words of a span's text, that sums, subtraction and tables keep a source's wording, and which wording is shown where sources differ.
 - Other printing, the order in which bins are listed, and the details in a failure, such as which band or bin it names.

@@ -3,7 +3,7 @@
 
 pub module
 
-part questions, estimates, tables, limits
+part questions, estimates, tables, reaches, limits
 
 import ./scale
 import ./span as spans

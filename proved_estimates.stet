@@ -21,6 +21,7 @@ proof fn middle_item_is_known<T: Stepped>(counts: Counts<T>, rank: Int, value: T
   claim is_just(counts.value_at(rank), value)
 
   prove counts.total > 0 and 0 <= rank < counts.total
+
   if counts.median() is some(median) and counts.value_at(rank) is some(span) {
     prove span.low() is not none
     prove not median.is_open_above()
@@ -91,14 +92,6 @@ spec fn group_of<T: HasLeast>(bin: Bin<T>, bands: [Span<T>]) -> Group {
       else bands.size,
     count: bin.count,
   }
-}
-
-spec fn fits_in<T: HasLeast>(bin: Bin<T>, bands: [Span<T>]) -> Bool {
-  bands.size > 0
-    and are_adjoining(bands)
-    and are_apart(bands)
-    and not bin.span.is_empty()
-    and lies_in(bin.span, bands[0], bands[bands.size - 1])
 }
 
 proof fn group_is_in_bands<T: HasLeast>(bin: Bin<T>, bands: [Span<T>]) {

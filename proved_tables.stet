@@ -7,6 +7,35 @@ pub spec fn Placement.count_in_bands(self, bands: [Span<T>]) -> Int {
   bands.sum(band => @count_in(band))
 }
 
+// A row is what asking about its band would give.
+pub proof fn rows_are_counts<T: HasLeast>(counts: Counts<T>, bands: [Span<T>], at: Int) {
+  require counts.is_covered_by(bands), 0 <= at < bands.size
+
+  spec row = counts.table_in(bands)[at]
+
+  claim row.count == counts.count_in(bands[at])
+  claim row.running_total == counts.count_in(bands[0].to_end_of(bands[at]))
+
+  bands_are_apart(bands)
+  count_of_bands(counts, bands[at], bands[at], bands[at])
+  count_of_bands(counts, bands[0], bands[at], bands[0].to_end_of(bands[at]))
+}
+
+proof fn count_of_bands<T: HasLeast>(
+  counts: Counts<T>,
+  first: Span<T>,
+  last: Span<T>,
+  range: Span<T>,
+) {
+  require range.start == first.start, range.end == last.end, range.ends_after(range.start)
+  claim counts.count_in(range).are_of(counts.bins, first, last)
+
+  prove every bin in counts.bins {
+    bin.span.is_within(range) == lies_in(bin.span, first, last)
+      and bin.span.overlaps(range) == meets(bin.span, first, last)
+  }
+}
+
 pub proof fn no_item_drops_out<T: HasLeast>(
   counts: Counts<T>,
   bands: [Span<T>],
@@ -34,6 +63,7 @@ pub proof fn row_bounds_are_firm<T: HasLeast>(
   claim row.count.least <= truth.count_in(bands[at]) <= row.count.most
   claim row.running_total.least <= truth.count_in_bands(bands[..at + 1]) <= row.running_total.most
 
+  rows_are_counts(counts, bands, at)
   bands_add_up(bands, at, truth)
   count_bounds_are_firm(counts, bands[at], truth)
   count_bounds_are_firm(counts, bands[0].to_end_of(bands[at]), truth)
@@ -49,6 +79,7 @@ pub proof fn row_bounds_are_reached<T: HasLeast>(counts: Counts<T>, bands: [Span
   claim fewest.fits(counts) and fewest.count_in(bands[at]) == row.count.least
   claim fullest.fits(counts) and fullest.count_in(bands[at]) == row.count.most
 
+  rows_are_counts(counts, bands, at)
   least_count_is_reached(counts, bands[at])
   most_count_is_reached(counts, bands[at])
 }
@@ -63,6 +94,7 @@ pub proof fn running_bounds_are_reached<T: HasLeast>(counts: Counts<T>, bands: [
   claim fewest.fits(counts) and fewest.count_in_bands(bands[..at + 1]) == row.running_total.least
   claim fullest.fits(counts) and fullest.count_in_bands(bands[..at + 1]) == row.running_total.most
 
+  rows_are_counts(counts, bands, at)
   bands_add_up(bands, at, fewest)
   bands_add_up(bands, at, fullest)
   least_count_is_reached(counts, bands[0].to_end_of(bands[at]))

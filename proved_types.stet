@@ -45,6 +45,7 @@ fn use_ordered<T: HasLeast>(given: Given<T>) {
     answers_open_below(counts, rank)
     answers_print_edges_of_bins(counts, rank)
     if counts.is_covered_by(bands) and 0 <= rank < bands.size {
+      rows_are_counts(counts, bands, rank)
       no_item_drops_out(counts, bands, truth)
       row_bounds_are_firm(counts, bands, rank, truth)
       row_bounds_are_reached(counts, bands, rank)

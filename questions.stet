@@ -174,15 +174,18 @@ fn find_item<T: Ordered + Copy + Owned>(bins: [Bin<T>], rank: Int) -> Int {
 }
 
 fn Counts.items_where(self, is_counted: fn(Span<T>) -> Bool) -> Int {
-  prove every done in 0..=@bins.size {
-    0 <= @bins[..done].sum(bin => if is_counted(bin.span) { bin.count } else { 0 }) <= @total
-  } by {
-    prove @bins[done..].sum(bin => bin.count) >= 0
-    prove @bins[..done].sum(bin => if is_counted(bin.span) { bin.count } else { 0 })
-      <= @bins[..done].sum(bin => bin.count)
+  var items = 0
+  for done, bin in @bins {
+    invariant items == @bins[..done].sum(each => if is_counted(each.span) { each.count } else { 0 })
+    invariant 0 <= items <= @bins[..done].sum(each => each.count)
+
+    // The sum can't overflow, since it's part of the total.
+    prove @bins[done + 1..].sum(later => later.count) >= 0
+    prove @bins[..done].sum(each => each.count) + bin.count <= @total
+    if is_counted(bin.span) { items += bin.count }
   }
 
-  @bins.sum(bin => if is_counted(bin.span) { bin.count } else { 0 })
+  items
 }
 
 spec fn is_rank_in<T: Ordered + Copy + Owned>(bins: [Bin<T>], rank: Int) -> Bool {

@@ -31,15 +31,78 @@ pub fn Counts.table_in(self, bands: [Span<T>]) -> List<TableRow<T>> fails BandEr
   claim if succeeds {
     result.size == bands.size and every at, row in result {
       row.band == bands[at]
-        and row.count == @count_in(bands[at])
-        and row.running_total == @count_in(bands[0].to_end_of(bands[at]))
+        and row.count.are_of(@bins, bands[at], bands[at])
+        and row.running_total.are_of(@bins, bands[0], bands[at])
     }
   }
 
   @check_bands(bands)
-  bands.map(band => {
-    TableRow { band, count: @count_in(band), running_total: @count_in(bands[0].to_end_of(band)) }
-  })
+  reaches = @bins.map(bin => bin.reach_in(bands))
+  rows = firm_rows(reaches, bands)
+  prove every at, band in bands {
+    rows[at].count.are_of(@bins, band, band)
+      and rows[at].running_total.are_of(@bins, bands[0], band)
+  } by {
+    reaches_count_the_bins(self, bands, reaches, at, at)
+    reaches_count_the_bins(self, bands, reaches, 0, at)
+  }
+
+  rows
+}
+
+fn firm_rows<T: Ordered + Copy + Owned>(reaches: [Reach], bands: [Span<T>]) -> List<TableRow<T>> {
+  proved require are_among(reaches, bands.size)
+  claim result.size == bands.size
+  claim every at, row in result { identical(row.band, bands[at]) and row.is_for(reaches, at) }
+
+  tallies = tally_by_band(reaches, bands)
+  var rows = List<TableRow<T>>(), started = 0, ended = 0
+  for done, tally in tallies {
+    invariant started == items_reaching(reaches, reach => reach.first < done)
+    invariant ended == items_reaching(reaches, reach => reach.last < done)
+    invariant rows.size == done
+    invariant every at, row in rows { identical(row.band, bands[at]) and row.is_for(reaches, at) }
+
+    prove started + tally.starting == items_reaching(reaches, reach => reach.first <= done)
+    prove ended + tally.ending == items_reaching(reaches, reach => reach.last <= done)
+    prove 0 <= ended <= ended + tally.ending <= started + tally.starting
+    prove started + tally.starting <= reaches.sum(reach => reach.count)
+    started += tally.starting
+    count = Bounds { least: tally.inside, most: started - ended }
+    ended += tally.ending
+    running_total = Bounds { least: ended, most: started }
+    rows.push(TableRow { band: bands[done], count, running_total })
+  }
+
+  rows
+}
+
+// The items of the bins that start in a band, those that end in it, and those that do both.
+data Tally { starting: Int = 0, ending: Int = 0, inside: Int = 0 }
+
+fn tally_by_band<T: Ordered + Copy + Owned>(reaches: [Reach], bands: [Span<T>]) -> List<Tally> {
+  proved require are_among(reaches, bands.size)
+  claim result.size == bands.size and every at, tally in result { tally.is_for(reaches, at) }
+
+  var tallies = bands.map(_ => Tally {})
+  for done, reach in reaches {
+    invariant tallies.size == bands.size
+      and every at, tally in tallies { tally.is_for(reaches[..done], at) }
+
+    // No tally can overflow, since each is part of the total.
+    spec so_far = reaches[..done].sum(each => each.count)
+    prove reaches[done + 1..].sum(later => later.count) >= 0
+    prove so_far + reach.count <= reaches.sum(each => each.count)
+    prove 0 <= tallies[reach.first].starting <= so_far
+      and 0 <= tallies[reach.first].inside <= so_far
+    prove 0 <= tallies[reach.last].ending <= so_far
+
+    tallies[reach.first].starting += reach.count
+    tallies[reach.last].ending += reach.count
+    if reach.first == reach.last { tallies[reach.first].inside += reach.count }
+  }
+
+  tallies
 }
 
 // A whole number of items for each band, or none if a band's edge cuts a bin that has no width.
@@ -62,83 +125,88 @@ fn Counts.estimated_rows<T: Stepped>(self, bands: [Span<T>]) -> List<Int>? {
   claim (result is none) == any bin in @bins { stops_table(bin.span, bands) }
   claim if result is some(rows) { @has_room_in(bands, rows) }
 
-  // This has the units in no band, in the first, in the first two, and so on.
-  var units = List.filled(bands.size + 1, i128(0))
+  var units = List.filled(bands.size, i128(0))
   for done, bin in @bins {
-    invariant units.size == bands.size + 1 and units[0] == 0
-    invariant units[bands.size] == @bins[..done].sum(each => each.count) * units_per_item
+    invariant every each in @bins[..done] { not stops_table(each.span, bands) }
+    invariant units.size == bands.size and every sum in units { sum >= 0 }
+    invariant units.sum() == @bins[..done].sum(each => each.count) * units_per_item
     invariant every last in 0..bands.size {
       every first in 0..=last {
         items_in(@bins[..done], bands[first], bands[last]) * units_per_item
-          <= units[last + 1] - units[first]
+          <= units[first..last + 1].sum()
       }
     }
 
-    add_to_each(edit units, try bin.running_units(bands))
+    reach = bin.reach_in(bands)
+    proof cut_if_in_several_bands(bin, bands, reach)
+    add_from(edit units, reach.first, try bin.units_in_each(bands[reach.first..=reach.last]))
   }
 
-  rounded_rows(units)
-}
-
-fn add_to_each(edit sums: [i128], amounts: [i128]) {
-  proved require sums.size == amounts.size
-  claim every at, sum in sums { sum == (old sums)[at] + amounts[at] }
-
-  for at, amount in amounts { sums[at] += amount }
-}
-
-// The bin's units in no band, in the first, in the first two, and so on.
-fn Bin.running_units<T: Stepped>(self, bands: [Span<T>]) -> List<i128>? {
-  proved require @count > 0, not @span.is_empty()
-  proved require bands.size > 0,
-    are_adjoining(bands),
-    are_apart(bands),
-    lies_in(@span, bands[0], bands[bands.size - 1])
-  claim (result is none) == stops_table(@span, bands)
-  claim if result is some(shares) {
-    shares.size == bands.size + 1
-      and shares[0] == 0
-      and shares[bands.size] == @count * units_per_item
-  }
-
-  claim if result is some(shares) {
-    every last in 0..bands.size {
-      every first in 0..=last {
-        shares[last + 1] - shares[first]
-          >= if lies_in(@span, bands[first], bands[last]) { @count * units_per_item } else { 0 }
-      }
+  sums = running_sums(units)
+  rows = rounded_rows(sums)
+  prove sums[0] == 0 and sums[bands.size] == @total * units_per_item
+  prove rows.sum() == @total
+  prove every last in 0..bands.size {
+    every first in 0..=last {
+      items_in(@bins, bands[first], bands[last]) <= rows[first..last + 1].sum()
     }
+  } by {
+    prove sums[last + 1] - sums[first] == units[first..last + 1].sum()
+  }
+
+  rows
+}
+
+fn add_from(edit sums: [i128], first: Int, amounts: [i128]) {
+  proved require 0 <= first <= sums.size - amounts.size, every amount in amounts { amount >= 0 }
+  claim every at, sum in sums { sum >= (old sums)[at] }
+  claim sums.sum() == (old sums).sum() + amounts.sum()
+  claim every end in 0..=sums.size {
+    every start in 0..=end {
+      sums[start..end].sum() - (old sums)[start..end].sum()
+        >= if start <= first and first + amounts.size <= end { amounts.sum() } else { 0 }
+    }
+  }
+
+  for at, amount in amounts { sums[first + at] += amount }
+}
+
+// The bin's units in each of the bands, which are just those that it has values in.
+fn Bin.units_in_each<T: Stepped>(self, bands: [Span<T>]) -> List<i128>? {
+  proved require @count > 0, bands.size > 0
+  proved require every band in bands { @span.overlaps(band) }, fits_in(self, bands)
+  claim (result is none) == (bands.size > 1 and width_of(@span) is none)
+  claim if result is some(shares) {
+    shares.size == bands.size
+      and shares.sum() == @count * units_per_item
+      and every share in shares { share >= 0 }
   }
 
   all = @count * units_per_item
-  var share = i128(0), shares: List<i128> = [0]
-  for done, band in bands {
-    invariant shares.size == done + 1
-      and shares[0] == 0
-      and shares[done] == share
-      and 0 <= share <= all
-    invariant every j in 0..=done {
-      every i in 0..=j { shares[i] <= shares[j] }
-    }
+  var given = i128(0), shares = List<i128>()
+  for done, band in bands[..bands.size - 1] {
+    invariant shares.size == done and shares.sum() == given and 0 <= given <= all
+    invariant every share in shares { share >= 0 }
+    invariant done == 0 or width_of(@span) is not none
 
-    invariant every at in 0..done {
-      (bands[at].ends_after(@span.start) or shares[at + 1] == 0)
-        and (not lies_in(@span, bands[0], bands[at]) or shares[at + 1] == all)
-    }
-
-    range = bands[0].to_end_of(band)
-    if @span.is_within(range) {
-      share = all
-    } else if @span.overlaps(range) {
-      // A user's type may round its widths out of order. If that let a share shrink, a row could be
-      // negative.
-      share = (try @units_cut_by(range)).clamp(share, all)
-    }
-
-    shares.push(share)
+    // A user's type may round its widths out of order. If that let the running share shrink, a row
+    // could be negative.
+    so_far = (try @units_cut_by(bands[0].to_end_of(band))).clamp(given, all)
+    shares.push(so_far - given)
+    given = so_far
   }
 
+  shares.push(all - given)
   shares
+}
+
+// The sum of none of the amounts, of the first, of the first two, and so on.
+fn running_sums(amounts: [i128]) -> List<i128> {
+  claim result.size == amounts.size + 1 and every end, sum in result { sum == amounts[..end].sum() }
+
+  var sums: List<i128> = [0]
+  for at, amount in amounts { sums.push(sums[at] + amount) }
+  sums
 }
 
 // Rounds the running totals, and takes each from the next.
@@ -216,6 +284,16 @@ internal spec fn lies_in<T: Ordered + Copy + Owned>(
   first.start <= span.start and not (last.end is some(end) and span.ends_after(end))
 }
 
+spec fn Tally.is_for(self, reaches: [Reach], at: Int) -> Bool {
+  @starting == items_reaching(reaches, reach => reach.first == at)
+    and @ending == items_reaching(reaches, reach => reach.last == at)
+    and @inside == items_reaching(reaches, reach => reach.first == at and reach.last == at)
+}
+
+spec fn TableRow.is_for(self, reaches: [Reach], at: Int) -> Bool {
+  @count.is_for(reaches, at, at) and @running_total.is_for(reaches, 0, at)
+}
+
 // Whether the rows add up to the total, and each run of bands has as many items as must be in it.
 // proved_estimates.stet shows that some placement of the items then gives these rows.
 internal spec fn Counts.has_room_in(self, bands: [Span<T>], rows: [Int]) -> Bool {
@@ -234,9 +312,41 @@ internal spec fn items_in<T: Ordered + Copy + Owned>(
   bins.sum(bin => if lies_in(bin.span, first, last) { bin.count } else { 0 })
 }
 
-// Whether the span has no width, and has values on both sides of a band's edge.
+// Whether these are the items that must be in a run of bands, and those that could be.
+// proved_tables.stet shows that they're what `count_in` gives for it.
+internal spec fn Bounds.are_of<T: Ordered + Copy + Owned>(
+  self,
+  bins: [Bin<T>],
+  first: Span<T>,
+  last: Span<T>,
+) -> Bool {
+  @least == items_in(bins, first, last) and @most == items_meeting(bins, first, last)
+}
+
+spec fn items_meeting<T: Ordered + Copy + Owned>(
+  bins: [Bin<T>],
+  first: Span<T>,
+  last: Span<T>,
+) -> Int {
+  bins.sum(bin => if meets(bin.span, first, last) { bin.count } else { 0 })
+}
+
+// Whether the span ends after one band starts, and starts before another ends.
+internal spec fn meets<T: Ordered + Copy + Owned>(
+  span: Span<T>,
+  first: Span<T>,
+  last: Span<T>,
+) -> Bool {
+  span.ends_after(first.start) and last.ends_after(span.start)
+}
+
 spec fn stops_table<T: Stepped>(span: Span<T>, bands: [Span<T>]) -> Bool {
-  width_of(span) is none and any band in bands {
+  width_of(span) is none and is_cut(span, bands)
+}
+
+// Whether the span has values on both sides of a band's edge.
+spec fn is_cut<T: Ordered + Copy + Owned>(span: Span<T>, bands: [Span<T>]) -> Bool {
+  any band in bands {
     band.end is some(edge) and span.start < edge and span.ends_after(edge)
   }
 }
