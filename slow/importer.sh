@@ -24,6 +24,18 @@ Age is HasLeast, Stepped {
   fn width_through(self, last: Age) -> F64 { @steps_through(last) }
 }
 
+type Meters = F64 where it >= 0.0
+
+Meters is HasLeast, Stepped {
+  fn least() -> Meters { 0.0 }
+  fn position(self) -> i128 { F64.position(self) }
+  fn at_position(position: i128) -> Meters? { Meters.of(try F64.at_position(position)) }
+  fn width_through(self, last: Meters) -> F64 { F64.width_through(self, last) }
+}
+
+data Topic { words: List<Text>, page: Int }
+Topic is Ordered
+
 fn use_ordered<T: Ordered + Copy + Owned>(low: T, high: T) {
   counts = Counts.of([Bin(Span.until(low, high), 7), Bin(Span.at_least(high), 1)])
   rest = counts.plus(counts).minus(counts) catch _ { panic("a sum has each of its sources") }
@@ -53,7 +65,10 @@ prove_with() {
 
 prove_with 'use_stepped<Age>(1, 2); use_stepped<Mills>(1, 2); use_stepped(1s, 2s)'
 prove_with 'use_stepped<F64>(1.0, 2.0); use_stepped<F32>(1.0, 2.0)'
+prove_with 'use_stepped<Meters>(1.0, 2.0)'
 
 # This leaves `use_stepped` unused, so it's proved from the trait's claims alone.
 prove_with 'use_ordered<Text>("a", "b")'
 prove_with 'use_ordered((1, 0.0), (2, 0.0))'
+prove_with 'use_ordered<List<List<Int>>>([[1]], [[5]])'
+prove_with 'use_ordered(Topic { words: ["a"], page: 1 }, Topic { words: ["m"], page: 1 })'

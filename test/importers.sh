@@ -1,6 +1,7 @@
 #!/bin/sh
 # A program that has a claim of its own proves some of the package's claims again, for the edges
 # that it uses and with none of the proofs that are saved here. This checks that they pass.
+# slow/importer.sh tries more kinds of edge, and the estimates.
 set -eu
 
 package=$PWD
@@ -26,3 +27,27 @@ END
 
 stet release > report.txt 2>&1 || { cat report.txt; exit 1; }
 [ "$(out/main)" = '["a"] to under ["m"]' ] || { echo "It printed $(out/main)."; exit 1; }
+
+# Any firm call has to pass too, with floats and with lists of text.
+cat > src/main.stet <<'END'
+import local/bins { Bin, Counts, Span }
+
+fn larger(a: Int, b: Int) -> Int {
+  claim result >= a
+  max(a, b)
+}
+
+fn ask<T: Ordered + Copy + Owned>(low: T, high: T) {
+  counts = Counts.of([Bin(Span.until(low, high), larger(1, 2)), Bin(Span.at_least(high), 1)])
+  rest = counts.plus(counts).minus(counts) catch _ { panic("a sum has each of its sources") }
+  _ = (rest.count_in(Span.at_least(low)), rest.rank_of(low), rest.value_at(0), rest.median())
+  _ = rest.table_in([Span.at_least(low)]) catch _ { panic("the band has both bins") }
+}
+
+fn main() {
+  ask<F64>(1.0, 2.0)
+  ask<List<Text>>(["a"], ["m"])
+}
+END
+
+stet prove > report.txt 2>&1 || { cat report.txt; exit 1; }
