@@ -194,4 +194,4 @@ For every type that comes with the traits, `least` is proved to be its least val
 - The widths of the types that come with the traits. Nothing checks a `width_through` of your own.
 - The words of a span's text, that sums, subtraction and tables keep a source's wording, and which wording is shown where sources differ.
 - Other printing, the order in which bins are listed, and the details in a failure, such as which band or bin it names.
-- That an importer's `stet prove` refuses an unsound type, and passes for the usual kinds of edge. The second takes minutes, so run `slow/importer.sh` for it by hand, from this folder.
+- That an importer's `stet prove` refuses an unsound type, and passes for the firm calls with edges of floats and of lists of text. Other kinds of edge, and the estimates, take minutes, so run `slow/importer.sh` for those by hand, from this folder.

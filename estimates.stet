@@ -77,6 +77,8 @@ pub fn Counts.estimate_median<T: Stepped>(self) -> T? {
 
   lower = try @estimate_value_at((@total - 1) / 2)
   upper = try @estimate_value_at(@total / 2)
+  proof values_in_answers(self, (@total - 1) / 2, lower)
+  proof values_in_answers(self, @total / 2, upper)
   if lower == upper { return lower }
 
   // A value that's known may be infinite, and there's no halfway to that.

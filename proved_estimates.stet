@@ -26,12 +26,12 @@ proof fn middle_item_is_known<T: Stepped>(counts: Counts<T>, rank: Int, value: T
     prove span.low() is not none
     prove not median.is_open_above()
     prove not span.is_open_above() and not span.is_empty()
-    prove median.has(span.start)
+    values_in_answers(counts, rank, span.start)
     last_is_the_greatest_value(median, span.start)
     prove span.start == value
     if span.last() is some(last) {
       last_is_the_greatest_value(span, last)
-      prove median.has(last)
+      values_in_answers(counts, rank, last)
       last_is_the_greatest_value(median, last)
     }
   }
@@ -50,13 +50,6 @@ pub proof fn estimated_rows_are_possible<T: Stepped>(
   claim rows.sum() == counts.total
   claim placed_in(counts, bands, rows).fits(counts)
   claim every at, band in bands { placed_in(counts, bands, rows).count_in(band) == rows[at] }
-}
-
-proof fn bands_are_apart<T: HasLeast>(bands: [Span<T>]) {
-  require are_adjoining(bands)
-  claim are_apart(bands)
-
-  if bands.size > 1 { bands_are_apart(bands[..bands.size - 1]) }
 }
 
 // A placement of the items that gives these rows.

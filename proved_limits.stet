@@ -96,14 +96,39 @@ pub proof fn assumed_values_are_within_bounds<T: Stepped>(
     counts.median() is some(span) and span.has(estimate)
   }
 
-  limited = counts.assuming(limits).limited_counts()
-  prove every value: T {
-    could_be_at_most(limited.bins, value) <= could_be_at_most(counts.bins, value)
-      and must_be_below(counts.bins, value) <= must_be_below(limited.bins, value)
-  } by {
-    wider_bins_pass(counts, limits, span => span.start <= value)
-    narrower_bins_pass(counts, limits, span => not span.ends_after(value))
+  if counts.assuming(limits).estimate_value_at(rank) returns some(estimate) {
+    limited_answers_are_narrower(counts, limits, rank, estimate)
   }
+
+  if counts.assuming(limits).estimate_median() returns some(estimate) {
+    limited_answers_are_narrower(counts, limits, rank, estimate)
+  }
+}
+
+proof fn limited_answers_are_narrower<T: Stepped>(
+  counts: Counts<T>,
+  limits: Span<T>,
+  rank: Int,
+  value: T,
+) {
+  require counts.assuming(limits).leaves_values()
+
+  spec limited = counts.assuming(limits).limited_counts()
+
+  claim if limited.value_at(rank) is some(inner) and inner.has(value) {
+    counts.value_at(rank) is some(span) and span.has(value)
+  }
+
+  claim if limited.median() is some(inner) and inner.has(value) {
+    counts.median() is some(span) and span.has(value)
+  }
+
+  wider_bins_pass(counts, limits, span => span.start <= value)
+  narrower_bins_pass(counts, limits, span => not span.ends_after(value))
+  prove could_be_at_most(limited.bins, value) <= could_be_at_most(counts.bins, value)
+  prove must_be_below(counts.bins, value) <= must_be_below(limited.bins, value)
+  values_in_answers(counts, rank, value)
+  values_in_answers(limited, rank, value)
 }
 
 pub proof fn assumed_rows_are_possible<T: Stepped>(

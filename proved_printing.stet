@@ -1,7 +1,11 @@
 // A span's text is made of its `low_edge` and `high_edge()`, so these have to be ones that somebody
-// wrote. That they describe its values is a claim on Span itself.
+// wrote, and have to describe its values.
 
 part of proved
+
+pub proof fn text_describes_the_values<T: HasLeast>(span: Span<T>) {
+  claim span.is_described_by_its_text()
+}
 
 pub proof fn edges_are_kept_as_written<T: HasLeast>(low: T, high: T) {
   require low <= high

@@ -34,6 +34,7 @@ fn use_ordered<T: HasLeast>(given: Given<T>) {
     low_and_high_give_the_values(range, value)
     edges_read_back(value, value)
     edges_are_kept_as_written(value, value)
+    text_describes_the_values(range)
     count_bounds_are_firm(counts, range, truth)
     least_count_is_reached(counts, range)
     most_count_is_reached(counts, range)

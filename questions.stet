@@ -82,6 +82,20 @@ fn Counts.values_between_ranks(self, first: Int, last: Int) -> Span<T> {
   lowest.to_end_of(highest)
 }
 
+internal proof fn values_in_answers<T: Ordered + Copy + Owned>(
+  counts: Counts<T>,
+  rank: Int,
+  value: T,
+) {
+  spec below = must_be_below(counts.bins, value)
+  spec at_most = could_be_at_most(counts.bins, value)
+
+  claim (counts.value_at(rank) is some(span) and span.has(value))
+    == (0 <= rank < counts.total and below <= rank < at_most)
+  claim (counts.median() is some(span) and span.has(value))
+    == (counts.total > 0 and below <= counts.total / 2 and (counts.total - 1) / 2 < at_most)
+}
+
 // The span of the item at this rank, when every item is as low as its bin allows.
 fn span_by_start<T: Ordered + Copy + Owned>(bins: [Bin<T>], rank: Int) -> Span<T> {
   proved require is_in_order(bins), is_rank_in(bins, rank)
@@ -95,6 +109,22 @@ fn span_by_start<T: Ordered + Copy + Owned>(bins: [Bin<T>], rank: Int) -> Span<T
   claim any bin in bins { identical(bin.span, result) }
 
   at = find_item(bins, rank)
+
+  // Importers with lists of text for edges need these steps.
+  prove every value: T {
+    (bins[at].span.start <= value) == (rank < could_be_at_most(bins, value))
+  } by {
+    prove every j in 0..bins.size {
+      every i in 0..j {
+        bins[i].span.start <= value or not (bins[j].span.start <= value)
+      }
+    } by {
+      spans.sorted_spans_start_in_order(bins[i].span, bins[j].span, value)
+    }
+
+    counted_from_the_front(bins, at, rank, span => span.start <= value)
+  }
+
   prove every bin in bins[at..] { bin.span.ends_after(bins[at].span.start) }
   proof counted_from_the_front(bins, at, rank, span => span.low() is none)
   bins[at].span
@@ -117,6 +147,14 @@ fn span_by_end<T: Ordered + Copy + Owned>(bins: [Bin<T>], rank: Int) -> Span<T> 
   prove every value: T {
     by_end[at].span.ends_after(value) == (must_be_below(by_end, value) <= rank)
   } by {
+    prove every j in 0..by_end.size {
+      every i in 0..j {
+        by_end[j].span.ends_after(value) or not by_end[i].span.ends_after(value)
+      }
+    } by {
+      spans.sorted_spans_end_in_order(by_end[i].span, by_end[j].span, value)
+    }
+
     counted_from_the_front(by_end, at, rank, span => not span.ends_after(value))
   }
 

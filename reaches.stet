@@ -6,6 +6,32 @@ part of bins
 // A bin's items, with the indexes of the first and last bands that they could be in.
 data Reach { first: Int, last: Int, count: Int }
 
+fn Counts.reaches_in(self, bands: [Span<T>]) -> List<Reach> {
+  proved require bands.size > 0
+  claim result.size == @bins.size and are_among(result, bands.size)
+  claim every at, reach in result {
+    not fits_in(@bins[at], bands) or reach.is_of(@bins[at], bands)
+  }
+
+  var reaches = List<Reach>()
+  reaches.reserve(@bins.size)
+  for done, bin in @bins {
+    invariant reaches.size == done
+    invariant reaches.sum(reach => reach.count) == @bins[..done].sum(each => each.count)
+    invariant every reach in reaches {
+      0 <= reach.first <= reach.last < bands.size and reach.count > 0
+    }
+
+    invariant every at, reach in reaches {
+      not fits_in(@bins[at], bands) or reach.is_of(@bins[at], bands)
+    }
+
+    reaches.push(bin.reach_in(bands))
+  }
+
+  reaches
+}
+
 fn Bin.reach_in(self, bands: [Span<T>]) -> Reach {
   proved require bands.size > 0
   claim 0 <= result.first <= result.last < bands.size and result.count == @count
@@ -13,7 +39,7 @@ fn Bin.reach_in(self, bands: [Span<T>]) -> Reach {
 
   first = bands[1..].partition_point(band => band.start <= @span.start)
   last = first + bands[first + 1..].partition_point(band => @span.ends_after(band.start))
-  proof if fits_in(self, bands) { neighbors_settle_reach(@span, bands, first, last) }
+  proof if fits_in(self, bands) { neighbors_settle_reach(self, bands, first, last) }
   Reach { first, last, count: @count }
 }
 
@@ -51,19 +77,45 @@ spec fn Bounds.is_for(self, reaches: [Reach], first: Int, last: Int) -> Bool {
 
 // A search only looks at the bands beside its answer. The order of the rest follows.
 proof fn neighbors_settle_reach<T: Ordered + Copy + Owned>(
-  span: Span<T>,
+  bin: Bin<T>,
   bands: [Span<T>],
   first: Int,
   last: Int,
 ) {
-  require are_adjoining(bands), are_apart(bands), 0 <= first <= last < bands.size
-  require bands[first].has(span.start), span.ends_after(bands[last].start)
+  spec span = bin.span
+
+  require fits_in(bin, bands), 0 <= first <= last < bands.size
+  require first == 0 or bands[first].start <= span.start
+  require first + 1 == bands.size or not (bands[first + 1].start <= span.start)
+  require last == first or span.ends_after(bands[last].start)
   require last + 1 == bands.size or not span.ends_after(bands[last + 1].start)
+
   claim every at, band in bands { (first <= at) == band.ends_after(span.start) }
   claim every at, band in bands { (at <= last) == span.ends_after(band.start) }
 
-  prove every j in 0..bands.size {
-    every i in 0..j { bands[i].start < bands[j].start }
+  // Importers with lists of text for edges need these steps.
+  prove bands[first].start <= span.start and span.ends_after(span.start)
+  prove bands[first].ends_after(span.start)
+  prove span.ends_after(bands[last].start)
+  prove every at, band in bands {
+    (first <= at) == band.ends_after(span.start) and (at <= last) == span.ends_after(band.start)
+  } by {
+    if at < first {
+      pair_is_apart(bands, at, first)
+      spans.lower_values_are_before_the_end(band, bands[first].start, span.start)
+    } else if at > first {
+      if at > first + 1 { pair_is_apart(bands, first + 1, at) }
+      spans.order_is_transitive(span.start, bands[first + 1].start, band.start)
+      spans.lower_values_are_before_the_end(band, span.start, band.start)
+    }
+
+    if at < last {
+      pair_is_apart(bands, at, last)
+      spans.lower_values_are_before_the_end(span, band.start, bands[last].start)
+    } else if at > last + 1 {
+      pair_is_apart(bands, last + 1, at)
+      spans.lower_values_are_before_the_end(span, bands[last + 1].start, band.start)
+    }
   }
 }
 

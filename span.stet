@@ -20,7 +20,7 @@ pub type Span<T: Ordered + Copy + Owned> {
   claim if @end is none and @ceiling is some(last) {
     last == last and every value: T { not (last < value) }
   }
-  claim @is_described_by_its_text()
+  claim @is_worded_truly()
 
 // How a span's low edge was written. If it's open, the span starts at T's least value.
 internal type LowEdge<T: Ordered + Copy + Owned> = open | at_start | over(T)
@@ -269,6 +269,42 @@ internal proof fn sorts_before_is_transitive<T: Ordered + Copy + Owned>(
   claim if not b.sorts_before(a) and b.sorts_before(c) { a.sorts_before(c) }
 }
 
+// With nested lists for edges, an importer's prover only finds facts about order in a small lemma,
+// such as the next five.
+internal proof fn order_is_transitive<T: Ordered + Copy + Owned>(a: T, b: T, c: T) {
+  claim if a <= b and b <= c { a <= c }
+}
+
+internal proof fn lower_values_are_before_the_end<T: Ordered + Copy + Owned>(
+  span: Span<T>,
+  lower: T,
+  value: T,
+) {
+  claim if lower <= value and span.ends_after(value) { span.ends_after(lower) }
+}
+
+internal proof fn adjoining_spans_are_apart<T: Ordered + Copy + Owned>(a: Span<T>, b: Span<T>) {
+  claim if a.end is some(end) and end == b.start {
+    not a.ends_after(b.start) and a.start <= b.start
+  }
+}
+
+internal proof fn sorted_spans_start_in_order<T: Ordered + Copy + Owned>(
+  a: Span<T>,
+  b: Span<T>,
+  value: T,
+) {
+  claim if a.sorts_before(b) and b.start <= value { a.start <= value }
+}
+
+internal proof fn sorted_spans_end_in_order<T: Ordered + Copy + Owned>(
+  a: Span<T>,
+  b: Span<T>,
+  value: T,
+) {
+  claim if not b.ends_before_end_of(a) and a.ends_after(value) { b.ends_after(value) }
+}
+
 Span<T: Ordered + Copy + Owned + Shown> is Shown {
   fn text(self) -> Text {
     match (@low_edge, @high_edge()) {
@@ -296,8 +332,23 @@ internal fn Span.high_edge(self) -> HighEdge<T> {
   if @end is some(high) { :under(high) } else { :open }
 }
 
+// Whether each written edge agrees with `start` or `end`. Importers prove this again for their own
+// types, and taking the edges apart lets them do that without knowing how those are ordered.
+spec fn Span.is_worded_truly(self) -> Bool {
+  if not @ends_after(@start) { return @is_described_by_its_text() }
+  not (@low_edge is :over(low) and not is_just_past(@start, low))
+    and not (@ceiling is some(last) and not is_just_past(@end, last))
+}
+
+// Whether `next` is the first value above `value`, or is none because there isn't one.
+spec fn is_just_past<T: Ordered + Copy + Owned>(next: T?, value: T) -> Bool {
+  opaque
+
+  value == value and every other: T { (value < other) == (next is some(first) and first <= other) }
+}
+
 // Whether the edges that are printed describe exactly the values that it has.
-spec fn Span.is_described_by_its_text(self) -> Bool {
+internal spec fn Span.is_described_by_its_text(self) -> Bool {
   opaque
 
   every value: T {

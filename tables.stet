@@ -37,7 +37,7 @@ pub fn Counts.table_in(self, bands: [Span<T>]) -> List<TableRow<T>> fails BandEr
   }
 
   @check_bands(bands)
-  reaches = @bins.map(bin => bin.reach_in(bands))
+  reaches = @reaches_in(bands)
   rows = firm_rows(reaches, bands)
   prove every at, band in bands {
     rows[at].count.are_of(@bins, band, band)
@@ -244,15 +244,18 @@ fn Counts.check_bands(self, bands: [Span<T>]) fails BandError<T> {
 
   if bands.is_empty() { fail :no_bands }
   for index, band in bands {
-    // The bands so far are in order. The prover doesn't always find this for itself.
-    invariant are_adjoining(bands[..index]) and are_apart(bands[..index])
+    // The bands so far adjoin. The prover doesn't always find this for itself.
+    invariant are_adjoining(bands[..index])
 
     if band.is_empty() { fail :empty_band(index) }
     if index > 0 and bands[index - 1].end != band.start { fail :misplaced_band(index) }
   }
 
+  proof bands_are_apart(bands)
   covered = bands[0].to_end_of(bands[bands.size - 1])
   for bin in @bins {
+    // Importers with nested lists for edges need this step.
+    proof within_if_it_lies_in(bin.span, bands[0], bands[bands.size - 1], covered)
     if not bin.span.is_within(covered) { fail :bin_not_covered(bin.span) }
   }
 }
@@ -292,6 +295,44 @@ spec fn Tally.is_for(self, reaches: [Reach], at: Int) -> Bool {
 
 spec fn TableRow.is_for(self, reaches: [Reach], at: Int) -> Bool {
   @count.is_for(reaches, at, at) and @running_total.is_for(reaches, 0, at)
+}
+
+internal proof fn bands_are_apart<T: Ordered + Copy + Owned>(bands: [Span<T>]) {
+  require are_adjoining(bands)
+  claim are_apart(bands)
+
+  // Importers with nested lists for edges need these steps.
+  prove every j in 0..bands.size {
+    every i in 0..j { not bands[i].ends_after(bands[j].start) }
+  } by {
+    pair_is_apart(bands, i, j)
+  }
+}
+
+proof fn pair_is_apart<T: Ordered + Copy + Owned>(bands: [Span<T>], i: Int, j: Int) {
+  require are_adjoining(bands), 0 <= i < j < bands.size
+  decreases j
+  claim not bands[i].ends_after(bands[j].start) and bands[i].start <= bands[j].start
+
+  // Importers with nested lists for edges need these steps.
+  spans.adjoining_spans_are_apart(bands[j - 1], bands[j])
+  if i < j - 1 {
+    pair_is_apart(bands, i, j - 1)
+    spans.lower_values_are_before_the_end(bands[i], bands[j - 1].start, bands[j].start)
+    spans.order_is_transitive(bands[i].start, bands[j - 1].start, bands[j].start)
+  }
+}
+
+internal proof fn within_if_it_lies_in<T: Ordered + Copy + Owned>(
+  span: Span<T>,
+  first: Span<T>,
+  last: Span<T>,
+  range: Span<T>,
+) {
+  require span.ends_after(span.start),
+    identical(range.start, first.start),
+    identical(range.end, last.end)
+  claim span.is_within(range) == lies_in(span, first, last)
 }
 
 // Whether the rows add up to the total, and each run of bands has as many items as must be in it.
