@@ -22,3 +22,39 @@ END
 
 stet release > report.txt 2>&1 || { cat report.txt; exit 1; }
 [ "$(out/main)" = '2 to 3' ] || { echo "It printed $(out/main)."; exit 1; }
+
+# The same goes for every call in that promise, with each type that it names.
+cat > src/main.stet <<'END'
+must not panic
+
+import local/bins { Bin, Counts, HasLeast, Span, Stepped }
+import time { Date }
+
+fn ask<T: HasLeast>(low: T, high: T) {
+  bands = [Span<T>.below(low), Span<T>.until(low, high), Span<T>.at_least(high)]
+  counts = Counts.of([Bin(bands[0], 2), Bin(bands[1], 1)])
+  rest = counts.plus(counts).minus(counts) catch _ { return }
+  _ = (rest.count_in(bands[1]), rest.rank_of(low), rest.value_at(0), rest.median())
+  _ = rest.table_in(bands) catch _ { return }
+}
+
+// Those calls need spans, however they're written.
+fn ask_stepped<T: Stepped>(low: T, high: T) {
+  _ = (Span<T>.through(low, high), Span<T>.at_most(high))
+  _ = (Span<T>.above_through(low, high), Span<T>.above(low))
+  ask(low, high)
+}
+
+type Usd = Decimal(2)
+
+fn main() {
+  ask_stepped<Int>(1, 2)
+  ask_stepped<u8>(1, 2)
+  ask_stepped<F64>(1.0, 2.0)
+  ask_stepped<Usd>(1, 2)
+  ask_stepped(Date { year: 2027, month: 1, day: 1 }, Date { year: 2027, month: 2, day: 1 })
+  ask<Text>("a", "m")
+}
+END
+
+stet release > report.txt 2>&1 || { cat report.txt; exit 1; }
