@@ -173,14 +173,14 @@ These are proved for bins of Int, u8, F64, `Decimal(2)`, Date and Text, wherever
 - Without limits, an estimated table is none exactly when a band's edge cuts a bin that has no width. Which bins have none, such as the open-ended ones, is only tested.
 - Limits move only a bin's open ends, and a float's infinite ones, to their own edges. An estimate refuses them exactly when a bin is left with no value.
 - With limits, an estimate is still within the firm answer that the sources' own bins give. For a count or a rank, that rests on a check at run time, described below.
-- `of`, `plus`, `minus`, `count_in`, `rank_of`, `value_at`, `median` and `table_in` never panic. For any other call, the rules above hold if it returns.
+- `of`, `plus`, `minus`, `count_in`, `rank_of`, `value_at`, `median` and `table_in` never panic, and a program that says `must not panic` can be released with them. For any other call, the rules above hold if it returns.
 
 For every type that comes with the traits, `least` is proved to be its least value, and a `Stepped` one's positions to be in order, with no gaps. Of the Decimals, that's only proved here for `Decimal(2)`. For a type of your own, your project's `stet prove` checks those same two things.
 
 ## What's checked at run time
 
 - An estimated count or rank is checked against its firm bounds on every call, and moved inside them if it's outside. It's proved that none outside them is returned, and that below 2^53 items the check never turns a number into none.
-- Making or reading a span, and estimating, aren't proved never to panic. They keep any checks, as for overflow, that the compiler can't rule out.
+- Making or reading a span, and estimating, aren't proved here never to panic. They keep any checks, as for overflow, that the compiler can't rule out. A program that says `must not panic` can still make spans in all seven ways, but is refused for the estimates.
 
 ## What's only tested
 
@@ -195,3 +195,4 @@ For every type that comes with the traits, `least` is proved to be its least val
 - The words of a span's text, that sums, subtraction and tables keep a source's wording, and which wording is shown where sources differ.
 - Other printing, the order in which bins are listed, and the details in a failure, such as which band or bin it names.
 - That an importer's `stet prove` refuses an unsound type, and passes for the firm calls with edges of floats and of lists of text. Other kinds of edge, and the estimates, take minutes, so run `slow/importer.sh` for those by hand, from this folder.
+- That a program which says `must not panic` is released with Int edges. `slow/never_panics.sh` does that for the other five types above.

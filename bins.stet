@@ -151,7 +151,7 @@ fn Counts.find_bin(self, span: Span<T>) -> Int? {
 
 // Sorts occupied bins, and adds up those that have the same edges.
 fn merged<T: Ordered + Copy + Owned>(take bins: List<Bin<T>>) -> List<Bin<T>> {
-  proved require every bin in bins { bin.count > 0 and not bin.span.is_empty() }
+  proved require every bin in bins { bin.count > 0 and bin.span.has_values() }
   proved require bins.sum(bin => bin.count) <= Int.max_value()
   claim never panics
   claim every bin in result { bin.count > 0 and not bin.span.is_empty() }

@@ -77,7 +77,7 @@ fn Counts.values_between_ranks(self, first: Int, last: Int) -> Span<T> {
   claim result.is_open_above() == (items_closed_above(@bins) <= last)
   claim has_edges_from(result, @bins)
 
-  lowest = span_by_start(@bins, first)
+  lowest = @span_by_start(first)
   highest = span_by_end(@bins, last)
   lowest.to_end_of(highest)
 }
@@ -97,37 +97,36 @@ internal proof fn values_in_answers<T: Ordered + Copy + Owned>(
 }
 
 // The span of the item at this rank, when every item is as low as its bin allows.
-fn span_by_start<T: Ordered + Copy + Owned>(bins: [Bin<T>], rank: Int) -> Span<T> {
-  proved require is_in_order(bins), is_rank_in(bins, rank)
-  proved require every bin in bins { not bin.span.is_empty() }
+fn Counts.span_by_start(self, rank: Int) -> Span<T> {
+  proved require 0 <= rank < @total
   claim every value: T {
-    (result.start <= value) == (rank < could_be_at_most(bins, value))
+    (result.start <= value) == (rank < could_be_at_most(@bins, value))
   }
 
-  claim must_be_below(bins, result.start) <= rank
-  claim (result.low() is none) == (rank < items_open_below(bins))
-  claim any bin in bins { identical(bin.span, result) }
+  claim must_be_below(@bins, result.start) <= rank
+  claim (result.low() is none) == (rank < items_open_below(@bins))
+  claim any bin in @bins { identical(bin.span, result) }
 
-  at = find_item(bins, rank)
+  at = find_item(@bins, rank)
 
   // Importers with lists of text for edges need these steps.
   prove every value: T {
-    (bins[at].span.start <= value) == (rank < could_be_at_most(bins, value))
+    (@bins[at].span.start <= value) == (rank < could_be_at_most(@bins, value))
   } by {
-    prove every j in 0..bins.size {
+    prove every j in 0..@bins.size {
       every i in 0..j {
-        bins[i].span.start <= value or not (bins[j].span.start <= value)
+        @bins[i].span.start <= value or not (@bins[j].span.start <= value)
       }
     } by {
-      spans.sorted_spans_start_in_order(bins[i].span, bins[j].span, value)
+      spans.sorted_spans_start_in_order(@bins[i].span, @bins[j].span, value)
     }
 
-    counted_from_the_front(bins, at, rank, span => span.start <= value)
+    counted_from_the_front(@bins, at, rank, span => span.start <= value)
   }
 
-  prove every bin in bins[at..] { bin.span.ends_after(bins[at].span.start) }
-  proof counted_from_the_front(bins, at, rank, span => span.low() is none)
-  bins[at].span
+  prove every bin in @bins[at..] { bin.span.ends_after(@bins[at].span.start) }
+  proof counted_from_the_front(@bins, at, rank, span => span.low() is none)
+  @bins[at].span
 }
 
 // The span of the item at this rank, when every item is as high as its bin allows.

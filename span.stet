@@ -120,7 +120,7 @@ pub fn Span.above_through<T: Stepped>(low: T, last: T) -> Span<T> fails EdgeErro
 }
 
 fn Span.without_start<T: Stepped>(self) -> Span<T> {
-  proved require @low_edge is :at_start
+  proved require @low_edge is :at_start, @has_values()
 
   // Nothing is above a type's greatest value, so that leaves an empty span.
   start = next_value(@start) else return Span { ..self, end: @start, low_edge: :over(@start) }
@@ -143,7 +143,8 @@ internal fn Span.to_end_of(self, other: Span<T>) -> Span<T> {
 // Chooses between two wordings of one span, so that the order of a sum doesn't change its text. It
 // takes both edges from the same one, so the result can be found in some source.
 internal fn Span.in_first_wording(self, other: Span<T>) -> Span<T> {
-  proved require self == other, not @is_empty()
+  require self == other
+  proved require @has_values()
   claim result == self
 
   if @wording_order() <= other.wording_order() { return self }
@@ -165,7 +166,7 @@ internal fn Span.limited_by<T: Stepped>(self, limits: Span<T>) -> Span<T>? {
 }
 
 fn next_value<T: Stepped>(value: T) -> T? {
-  proved require not is_nan(value)
+  proved require value == value
   claim every other: T { (value < other) == (result is some(next) and next <= other) }
   claim if result is some(next) { value < next }
 
@@ -234,6 +235,10 @@ fn Span.is_open_below(self) -> Bool { @low_edge is :open }
 fn Span.has_high_edge(self) -> Bool { @end is not none or @ceiling is not none }
 
 internal spec fn Span.is_open_above(self) -> Bool { @end is none and @ceiling is none }
+
+// The opposite of `is_empty`, for a `proved require`. If one of those calls code, an importer only
+// supposes that it returns, and is then refused under `must not panic`. Even `<` here does that.
+internal spec fn Span.has_values(self) -> Bool { @end != @start }
 
 // An open end counts as above an edge at the type's greatest value.
 internal fn Span.ends_before_end_of(self, other: Span<T>) -> Bool {

@@ -23,8 +23,9 @@ END
 stet release > report.txt 2>&1 || { cat report.txt; exit 1; }
 [ "$(out/main)" = '2 to 3' ] || { echo "It printed $(out/main)."; exit 1; }
 
-# The same goes for every call in that promise, with each type that it names.
-cat > src/main.stet <<'END'
+# The same goes for every call in that promise. slow/never_panics.sh passes the other types.
+calls=${1:-'ask_stepped<Int>(1, 2)'}
+cat > src/main.stet <<END
 must not panic
 
 import local/bins { Bin, Counts, HasLeast, Span, Stepped }
@@ -48,12 +49,7 @@ fn ask_stepped<T: Stepped>(low: T, high: T) {
 type Usd = Decimal(2)
 
 fn main() {
-  ask_stepped<Int>(1, 2)
-  ask_stepped<u8>(1, 2)
-  ask_stepped<F64>(1.0, 2.0)
-  ask_stepped<Usd>(1, 2)
-  ask_stepped(Date { year: 2027, month: 1, day: 1 }, Date { year: 2027, month: 2, day: 1 })
-  ask<Text>("a", "m")
+  $calls
 }
 END
 
