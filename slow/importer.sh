@@ -1,7 +1,7 @@
 #!/bin/sh
-# If an importer has a Stepped type of its own, its `stet prove` proves some of the package's claims
-# again, for all the edges that it uses and with none of the proofs that are saved here. This checks
-# that it passes for each kind of edge.
+# If an importer has a Stepped type of its own, or claims that rest on the package's, its
+# `stet prove` proves some of the package's claims again, for all the edges that it uses and with
+# none of the proofs that are saved here. This checks that it passes for each kind of edge.
 set -eu
 
 package=$PWD
@@ -36,11 +36,21 @@ Meters is HasLeast, Stepped {
 data Topic { words: List<Text>, page: Int }
 Topic is Ordered
 
+fn median_of<T: Ordered + Copy + Owned>(counts: Counts<T>) -> Span<T>? {
+  claim (result is not none) == (counts.total > 0)
+  counts.median()
+}
+
+fn rows_in<T: Ordered + Copy + Owned>(counts: Counts<T>, bands: [Span<T>]) -> Int {
+  claim if succeeds { result == bands.size }
+  counts.table_in(bands).size
+}
+
 fn use_ordered<T: Ordered + Copy + Owned>(low: T, high: T) {
   counts = Counts.of([Bin(Span.until(low, high), 7), Bin(Span.at_least(high), 1)])
   rest = counts.plus(counts).minus(counts) catch _ { panic("a sum has each of its sources") }
-  _ = (rest.rank_of(low), rest.value_at(0), rest.median())
-  _ = rest.table_in([Span.at_least(low)]) catch _ { panic("the band has both bins") }
+  _ = (rest.rank_of(low), rest.value_at(0), median_of(rest))
+  _ = rows_in(rest, [Span.at_least(low)]) catch _ { panic("the band has both bins") }
 }
 
 fn use_stepped<T: Stepped>(low: T, high: T) {

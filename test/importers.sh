@@ -1,7 +1,7 @@
 #!/bin/sh
-# A program that has a claim of its own proves some of the package's claims again, for the edges
-# that it uses and with none of the proofs that are saved here. This checks that they pass.
-# slow/importer.sh tries more kinds of edge, and the estimates.
+# A program that has a claim of its own may prove some of the package's claims again, for the
+# edges that it uses and with none of the proofs that are saved here. This checks that they
+# pass. slow/importer.sh tries more kinds of edge, and the estimates.
 set -eu
 
 package=$PWD
@@ -28,20 +28,25 @@ END
 stet release > report.txt 2>&1 || { cat report.txt; exit 1; }
 [ "$(out/main)" = '["a"] to under ["m"]' ] || { echo "It printed $(out/main)."; exit 1; }
 
-# Any firm call has to pass too, with floats and with lists of text.
+# Any firm call has to pass too, with floats and with lists of text, under claims that rest on it.
 cat > src/main.stet <<'END'
 import local/bins { Bin, Counts, Span }
 
-fn larger(a: Int, b: Int) -> Int {
-  claim result >= a
-  max(a, b)
+fn median_of<T: Ordered + Copy + Owned>(counts: Counts<T>) -> Span<T>? {
+  claim (result is not none) == (counts.total > 0)
+  counts.median()
+}
+
+fn rows_in<T: Ordered + Copy + Owned>(counts: Counts<T>, bands: [Span<T>]) -> Int {
+  claim if succeeds { result == bands.size }
+  counts.table_in(bands).size
 }
 
 fn ask<T: Ordered + Copy + Owned>(low: T, high: T) {
-  counts = Counts.of([Bin(Span.until(low, high), larger(1, 2)), Bin(Span.at_least(high), 1)])
+  counts = Counts.of([Bin(Span.until(low, high), 2), Bin(Span.at_least(high), 1)])
   rest = counts.plus(counts).minus(counts) catch _ { panic("a sum has each of its sources") }
-  _ = (rest.count_in(Span.at_least(low)), rest.rank_of(low), rest.value_at(0), rest.median())
-  _ = rest.table_in([Span.at_least(low)]) catch _ { panic("the band has both bins") }
+  _ = (rest.count_in(Span.at_least(low)), rest.rank_of(low), rest.value_at(0), median_of(rest))
+  _ = rows_in(rest, [Span.at_least(low)]) catch _ { panic("the band has both bins") }
 }
 
 fn main() {
