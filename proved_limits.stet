@@ -125,6 +125,8 @@ proof fn limited_answers_are_narrower<T: Stepped>(
 
   wider_bins_pass(counts, limits, span => span.start <= value)
   narrower_bins_pass(counts, limits, span => not span.ends_after(value))
+
+  // So fewer items could be as low as the value, and more have to be below it.
   prove could_be_at_most(limited.bins, value) <= could_be_at_most(counts.bins, value)
   prove must_be_below(counts.bins, value) <= must_be_below(limited.bins, value)
   values_in_answers(counts, rank, value)

@@ -46,7 +46,6 @@ pub proof fn no_item_drops_out<T: HasLeast>(
 
   bands_add_up(bands, bands.size - 1, truth)
   all = bands[0].to_end_of(bands[bands.size - 1])
-  count_bounds_are_firm(counts, all, truth)
   prove every bin in counts.bins { bin.span.is_within(all) and bin.span.overlaps(all) }
 }
 

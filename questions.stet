@@ -118,6 +118,7 @@ fn Counts.span_by_start(self, rank: Int) -> Span<T> {
         @bins[i].span.start <= value or not (@bins[j].span.start <= value)
       }
     } by {
+      // They need this lemma too, though the package's own proof doesn't.
       spans.sorted_spans_start_in_order(@bins[i].span, @bins[j].span, value)
     }
 

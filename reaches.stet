@@ -13,18 +13,11 @@ fn Counts.reaches_in(self, bands: [Span<T>]) -> List<Reach> {
     not fits_in(@bins[at], bands) or reach.is_of(@bins[at], bands)
   }
 
+  // Importers with float edges can't prove the claims of a `map` here.
   var reaches = List<Reach>()
   reaches.reserve(@bins.size)
   for done, bin in @bins {
     invariant reaches.size == done
-    invariant reaches.sum(reach => reach.count) == @bins[..done].sum(each => each.count)
-    invariant every reach in reaches {
-      0 <= reach.first <= reach.last < bands.size and reach.count > 0
-    }
-
-    invariant every at, reach in reaches {
-      not fits_in(@bins[at], bands) or reach.is_of(@bins[at], bands)
-    }
 
     reaches.push(bin.reach_in(bands))
   }
@@ -93,10 +86,13 @@ proof fn neighbors_settle_reach<T: Ordered + Copy + Owned>(
   claim every at, band in bands { (first <= at) == band.ends_after(span.start) }
   claim every at, band in bands { (at <= last) == span.ends_after(band.start) }
 
-  // Importers with lists of text for edges need these steps.
-  prove bands[first].start <= span.start and span.ends_after(span.start)
-  prove bands[first].ends_after(span.start)
-  prove span.ends_after(bands[last].start)
+  // The bin starts in the first band, and reaches the last.
+  prove bands[first].start <= span.start
+    and span.ends_after(span.start)
+    and bands[first].ends_after(span.start)
+    and span.ends_after(bands[last].start)
+
+  // Importers with nested lists for edges need this step, and the lemmas in it.
   prove every at, band in bands {
     (first <= at) == band.ends_after(span.start) and (at <= last) == span.ends_after(band.start)
   } by {
@@ -126,18 +122,6 @@ proof fn cut_if_in_several_bands<T: Ordered + Copy + Owned>(
 ) {
   require fits_in(bin, bands), reach.is_of(bin, bands)
   claim is_cut(bin.span, bands) == (reach.first < reach.last)
-
-  if reach.first < reach.last {
-    prove bands[reach.first].end is some(edge)
-      and bin.span.start < edge
-      and bin.span.ends_after(edge)
-  } else {
-    prove every at, band in bands {
-      not (band.end is some(edge) and bin.span.start < edge and bin.span.ends_after(edge))
-    } by {
-      cases at + 1 < bands.size
-    }
-  }
 }
 
 // What a bin's reach says of the bands from `first` through `last`.
@@ -153,7 +137,10 @@ proof fn reach_meets_bands<T: Ordered + Copy + Owned>(
     == (first <= reach.first and reach.last <= last)
   claim meets(bin.span, bands[first], bands[last]) == (reach.first <= last and first <= reach.last)
 
+  // Importers with nested lists for edges need this step.
   prove (first <= reach.first) == (bands[first].start <= bin.span.start)
+
+  // They need this one too.
   prove (reach.last <= last) == not (bands[last].end is some(end) and bin.span.ends_after(end))
 }
 

@@ -63,10 +63,13 @@ fn firm_rows<T: Ordered + Copy + Owned>(reaches: [Reach], bands: [Span<T>]) -> L
     invariant rows.size == done
     invariant every at, row in rows { identical(row.band, bands[at]) and row.is_for(reaches, at) }
 
+    // The bounds are in order, and can't overflow, since each is part of the total.
     prove started + tally.starting == items_reaching(reaches, reach => reach.first <= done)
     prove ended + tally.ending == items_reaching(reaches, reach => reach.last <= done)
     prove 0 <= ended <= ended + tally.ending <= started + tally.starting
     prove started + tally.starting <= reaches.sum(reach => reach.count)
+
+    // A band could have the items of any bin that has started, unless that ended in an earlier one.
     started += tally.starting
     count = Bounds { least: tally.inside, most: started - ended }
     ended += tally.ending
@@ -91,7 +94,6 @@ fn tally_by_band<T: Ordered + Copy + Owned>(reaches: [Reach], bands: [Span<T>]) 
 
     // No tally can overflow, since each is part of the total.
     spec so_far = reaches[..done].sum(each => each.count)
-    prove reaches[done + 1..].sum(later => later.count) >= 0
     prove so_far + reach.count <= reaches.sum(each => each.count)
     prove 0 <= tallies[reach.first].starting <= so_far
       and 0 <= tallies[reach.first].inside <= so_far
@@ -125,10 +127,9 @@ fn Counts.estimated_rows<T: Stepped>(self, bands: [Span<T>]) -> List<Int>? {
   claim (result is none) == any bin in @bins { stops_table(bin.span, bands) }
   claim if result is some(rows) { @has_room_in(bands, rows) }
 
+  // This has the units in each band.
   var units = List.filled(bands.size, i128(0))
   for done, bin in @bins {
-    invariant every each in @bins[..done] { not stops_table(each.span, bands) }
-    invariant units.size == bands.size and every sum in units { sum >= 0 }
     invariant units.sum() == @bins[..done].sum(each => each.count) * units_per_item
     invariant every last in 0..bands.size {
       every first in 0..=last {
@@ -145,7 +146,6 @@ fn Counts.estimated_rows<T: Stepped>(self, bands: [Span<T>]) -> List<Int>? {
   sums = running_sums(units)
   rows = rounded_rows(sums)
   prove sums[0] == 0 and sums[bands.size] == @total * units_per_item
-  prove rows.sum() == @total
   prove every last in 0..bands.size {
     every first in 0..=last {
       items_in(@bins, bands[first], bands[last]) <= rows[first..last + 1].sum()
@@ -186,7 +186,6 @@ fn Bin.units_in_each<T: Stepped>(self, bands: [Span<T>]) -> List<i128>? {
   var given = i128(0), shares = List<i128>()
   for done, band in bands[..bands.size - 1] {
     invariant shares.size == done and shares.sum() == given and 0 <= given <= all
-    invariant every share in shares { share >= 0 }
     invariant done == 0 or width_of(@span) is not none
 
     // A user's type may round its widths out of order. If that let the running share shrink, a row
@@ -251,10 +250,11 @@ fn Counts.check_bands(self, bands: [Span<T>]) fails BandError<T> {
     if index > 0 and bands[index - 1].end != band.start { fail :misplaced_band(index) }
   }
 
+  // Importers with nested lists for edges need this step.
   proof bands_are_apart(bands)
   covered = bands[0].to_end_of(bands[bands.size - 1])
   for bin in @bins {
-    // Importers with nested lists for edges need this step.
+    // They need this one too.
     proof within_if_it_lies_in(bin.span, bands[0], bands[bands.size - 1], covered)
     if not bin.span.is_within(covered) { fail :bin_not_covered(bin.span) }
   }
@@ -305,6 +305,7 @@ internal proof fn bands_are_apart<T: Ordered + Copy + Owned>(bands: [Span<T>]) {
   prove every j in 0..bands.size {
     every i in 0..j { not bands[i].ends_after(bands[j].start) }
   } by {
+    // They need this lemma too, though the package's own proof doesn't.
     pair_is_apart(bands, i, j)
   }
 }
