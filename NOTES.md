@@ -1,7 +1,7 @@
 # Notes
 
 ## Open questions
-There are none.
+1. Is a user's own type of floats a float, where a bin reaches an infinity? Other types' edges are to stand, but then such a bin would have its items spread from the least finite float, against rule 14. So a type that has F64's or F32's positions and widths counts as a float. One that numbers its floats in another way doesn't.
 
 ## Rules that must always hold
 1. No item is lost or made up. A total is the exact sum of its sources, in any order of addition.
