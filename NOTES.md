@@ -1,7 +1,7 @@
 # Notes
 
 ## Open questions
-1. Is a user's own type of floats a float, where a bin reaches an infinity? Other types' edges are to stand, but then such a bin would have its items spread from the least finite float, against rule 14. So a type that has F64's or F32's positions and widths counts as a float. One that numbers its floats in another way doesn't.
+None.
 
 ## Rules that must always hold
 1. No item is lost or made up. A total is the exact sum of its sources, in any order of addition.
@@ -60,6 +60,7 @@
 - In the answer for a rank or a median, an open end counts as beyond every edge, even one at the type's least or greatest value. With an item each in u8's `at_least(0)` and `through(100, 255)`, the lower is in `through(0, 255)` and the higher in `at_least(100)`.
 - Bins are listed by their low edges, with the open ones first, and then by their high edges.
 - A range may be empty, as `until(5, 5)` is, and then holds exactly 0 items.
+- A user's type counts as a float if it has F64's or F32's positions and widths. One that numbers its floats in another way doesn't.
 - A bin between two finite floats has no estimates if its width is too large for an F64, and limits don't change that.
 - Past 2^53 items, an estimated count or rank is moved to the nearest F64 within its bounds.
 - An estimated value is rounded down to a value of the type, so a median of Ints is whole. Use F64 edges to get a fraction.
