@@ -181,7 +181,9 @@ fn merged<T: Ordered + Copy + Owned>(take bins: List<Bin<T>>) -> List<Bin<T>> {
       proof if distinct_bins.last() is some(last) {
         prove not bin.span.sorts_before(bins[at - 1].span)
         prove last.span.sorts_before(bin.span) by {
-          spans.sorts_before_is_total(bins[at - 1].span, bin.span)
+          spans.sorts_before_is_total(last.span, bins[at - 1].span)
+          spans.sorts_before_is_total(last.span, bin.span)
+          spans.sorts_before_is_transitive(bin.span, last.span, bins[at - 1].span)
         }
 
         prove every kept in distinct_bins {

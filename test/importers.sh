@@ -11,7 +11,9 @@ stet new "$work/user" tool empty > /dev/null
 cd "$work/user"
 stet add "$package" local/bins > /dev/null
 
-cat > src/main.stet <<'END'
+# Takes a bin's span, a statement that prints something of its counts, and what that has to print.
+expect_released() {
+  cat > src/main.stet <<END
 import local/bins { Bin, Counts, Span }
 
 fn larger(a: Int, b: Int) -> Int {
@@ -20,13 +22,21 @@ fn larger(a: Int, b: Int) -> Int {
 }
 
 fn main() {
-  counts = Counts.of([Bin(Span<List<Text>>.until(["a"], ["m"]), larger(1, 2))])
-  if counts.median() is some(median) { Console.print("{median}") }
+  counts = Counts.of([Bin($1, larger(1, 2))])
+  $2
 }
 END
+  stet release > report.txt 2>&1 || { cat report.txt; exit 1; }
+  [ "$(out/main)" = "$3" ] || { echo "It printed $(out/main)."; exit 1; }
+}
 
-stet release > report.txt 2>&1 || { cat report.txt; exit 1; }
-[ "$(out/main)" = '["a"] to under ["m"]' ] || { echo "It printed $(out/main)."; exit 1; }
+print_median='if counts.median() is some(median) { Console.print("{median}") }'
+floats='Span<List<F64>>.until([1.0], [5.0])'
+
+expect_released 'Span<List<Text>>.until(["a"], ["m"])' "$print_median" '["a"] to under ["m"]'
+expect_released "$floats" "$print_median" '[1] to under [5]'
+expect_released 'Span<List<F32>>.until([1.0], [5.0])' "$print_median" '[1] to under [5]'
+expect_released "$floats" "Console.print(\"{counts.count_in($floats)}\")" 'exactly 2'
 
 # Any firm call has to pass too, with floats and with lists of text, under claims that rest on it.
 cat > src/main.stet <<'END'
