@@ -194,6 +194,20 @@ test "so are the F64s that have the positions of an F32's ends" {
   expect is_near(counts.assuming(Span.until(0.0, 0.0)).estimate_rank_of(0.0), 4.0)
 }
 
+test "a finite bin that's too wide for an F64 has no estimates, and takes no limits" {
+  counts = Counts.of([Bin(Span.until(-1e308, 1e308), 8)])
+  bands = [Span.below(0.0), Span.at_least(0.0)]
+  expect "{counts.count_in(bands[0])}" == "0 to 8"
+  expect counts.estimate_count_in(bands[0]) is none
+  expect counts.estimate_median() is none
+  expect counts.estimate_table_in(bands) is none
+
+  assumed = counts.assuming(Span.until(0.0, 60.0))
+  expect assumed.estimate_count_in(bands[0]) is none
+  expect assumed.estimate_median() is none
+  expect assumed.estimate_table_in(bands) is none
+}
+
 type Dose = Int where 0 <= it <= 100
 
 // On a log scale, 0 is endlessly far from 1.

@@ -99,6 +99,13 @@ test "a subgroup may word a bin another way, and the rest keeps the whole's word
     == `the subgroup has 15 items in "over 17 through 24", but the whole has only 14`
 }
 
+test "the rest keeps the whole's wording even if that came from the subgroup" {
+  first = Counts.of([Bin(Span.through(18, 24), 14)])
+  added = Counts.of([Bin(Span.until(18, 25), 4)])
+  rest = first.plus(added).minus(added)
+  expect rest == first and listed(rest) == ["18 to under 25"]
+}
+
 // The four wordings of the ages from 18 through 24, of which only an answer has the third.
 fn wordings() -> List<Span<Int>> {
   nested = Counts.of([Bin(Span.until(0, 25), 1), Bin(Span.above_through(17, 20), 1)])

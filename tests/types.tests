@@ -1,6 +1,6 @@
 // Bins over types other than Int, as a user would write them.
 
-import bins { Bin, Bounds, Counts, HasLeast, Span, Stepped }
+import bins { Bin, Bounds, Counts, HasLeast, OutsideLimits, Span, Stepped }
 import time { Date }
 
 test "names" {
@@ -24,12 +24,44 @@ test "a month, and a week that runs past its end" {
   expect sales.estimate_value_at(185) == day(3, 19)
 }
 
+test "a table of a month, and of a bin that's open from its last days" {
+  (march, late) = (Span.through(day(3, 1), day(3, 31)), Span.at_least(day(3, 29)))
+  sales = Counts.of([Bin(march, 310), Bin(late, 70)])
+  bands = [march, Span.at_least(day(4, 1))]
+  expect sales.table_in(bands).map(row => "{row.count}") == ["310 to 380", "0 to 70"]
+  expect sales.estimate_table_in(bands) is none
+  expect sales.assuming(Span.at_most(day(4, 4))).estimate_table_in(bands) == [340, 40]
+
+  var named = ""
+  too_early = sales.assuming(Span.at_most(day(3, 28)))
+  _ = too_early.estimate_table_in(bands) catch OutsideLimits(e) { named = "{e.span}" }
+  expect named == "2027-03-29 and over"
+}
+
 type Usd = Decimal(2)
 
 test "money" {
   prices = Counts.of([Bin(Span<Usd>.through(0, 9.99), 5), Bin(Span<Usd>.through(10, 19.99), 2)])
   expect prices.count_in(Span<Usd>.below(10)).exact() == 5
   expect prices.estimate_median() == Usd(7)
+}
+
+test "a table of money" {
+  prices = Counts.of([Bin(Span<Usd>.through(0, 9.99), 5), Bin(Span<Usd>.at_least(10), 2)])
+  bands = [Span<Usd>.below(5), Span<Usd>.until(5, 20), Span<Usd>.at_least(20)]
+  expect prices.table_in(bands).map(row => "{row.band} | {row.count} | {row.running_total}") == [
+    "under 5.00 | 0 to 5 | 0 to 5",
+    "5.00 to under 20.00 | 0 to 7 | 5 to 7",
+    "20.00 and over | 0 to 2 | exactly 7",
+  ]
+  expect prices.assuming(Span<Usd>.below(30)).estimate_table_in(bands) == [2, 4, 1]
+}
+
+test "Bools" {
+  answers = Counts.of([Bin(Span.below(true), 3), Bin(Span.at_least(false), 2)])
+  expect answers.count_in(Span.until(false, true)) == Bounds { least: 3, most: 5 }
+  expect answers.count_in(Span.at_least(true)) == Bounds { least: 0, most: 2 }
+  expect answers.median() is some(median) and "{median}" == "under true"
 }
 
 test "floats in bins that include their high edge" {
