@@ -3,7 +3,9 @@
 
 pub module
 
-part questions, estimates, tables, reaches, limits
+part questions, estimates, limits
+part bands, reaches, firm_tables, estimated_tables
+part lemmas/bands, lemmas/reaches
 
 import ./scale
 import ./span as spans
