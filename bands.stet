@@ -1,4 +1,6 @@
 // The bands that a caller chooses for a table, which both kinds of table check in the same way.
+//
+// A "run" is some consecutive bands, and is given by its `first` and `last`.
 
 part of bins
 
@@ -39,7 +41,7 @@ fn Counts.check_bands(self, bands: [Span<T>]) fails BandError<T> {
   covered = bands[0].to_end_of(bands[bands.size - 1])
   for bin in @bins {
     // They need this one too.
-    proof within_if_it_lies_in(bin.span, bands[0], bands[bands.size - 1], covered)
+    proof run_acts_as_range(bin.span, bands[0], bands[bands.size - 1], covered)
     if not bin.span.is_within(covered) { fail :bin_not_covered(bin.span) }
   }
 }
@@ -48,14 +50,16 @@ fn Counts.check_bands(self, bands: [Span<T>]) fails BandError<T> {
 internal spec fn Counts.is_covered_by(self, bands: [Span<T>]) -> Bool {
   bands.size > 0
     and are_adjoining(bands)
-    and every bin in @bins { lies_in(bin.span, bands[0], bands[bands.size - 1]) }
+    and every bin in @bins { is_within_run(bin.span, bands[0], bands[bands.size - 1]) }
 }
 
+// Whether each band has values, and begins just where the one before ends.
 internal spec fn are_adjoining<T: Ordered + Copy + Owned>(bands: [Span<T>]) -> Bool {
   (every band in bands { band.ends_after(band.start) })
     and every at in 1..bands.size { bands[at - 1].end is some(end) and end == bands[at].start }
 }
 
+// Whether each band has ended by the start of every later one.
 internal spec fn are_apart<T: Ordered + Copy + Owned>(bands: [Span<T>]) -> Bool {
   every j in 0..bands.size {
     every i in 0..j { not bands[i].ends_after(bands[j].start) }
@@ -63,16 +67,19 @@ internal spec fn are_apart<T: Ordered + Copy + Owned>(bands: [Span<T>]) -> Bool 
 }
 
 // Whether the bin has values, and these are a table's bands that have them all.
-internal spec fn fits_in<T: Ordered + Copy + Owned>(bin: Bin<T>, bands: [Span<T>]) -> Bool {
+internal spec fn can_be_tabulated<T: Ordered + Copy + Owned>(
+  bin: Bin<T>,
+  bands: [Span<T>],
+) -> Bool {
   bands.size > 0
     and are_adjoining(bands)
     and are_apart(bands)
     and not bin.span.is_empty()
-    and lies_in(bin.span, bands[0], bands[bands.size - 1])
+    and is_within_run(bin.span, bands[0], bands[bands.size - 1])
 }
 
-// Whether the span starts no sooner than one band, and ends no later than another.
-internal spec fn lies_in<T: Ordered + Copy + Owned>(
+// Whether the span starts no sooner than the run does, and ends no later.
+internal spec fn is_within_run<T: Ordered + Copy + Owned>(
   span: Span<T>,
   first: Span<T>,
   last: Span<T>,
@@ -80,8 +87,8 @@ internal spec fn lies_in<T: Ordered + Copy + Owned>(
   first.start <= span.start and not (last.end is some(end) and span.ends_after(end))
 }
 
-// Whether the span ends after one band starts, and starts before another ends.
-internal spec fn meets<T: Ordered + Copy + Owned>(
+// Whether the span ends after the run starts, and starts before it ends.
+internal spec fn overlaps_run<T: Ordered + Copy + Owned>(
   span: Span<T>,
   first: Span<T>,
   last: Span<T>,
@@ -89,18 +96,18 @@ internal spec fn meets<T: Ordered + Copy + Owned>(
   span.ends_after(first.start) and last.ends_after(span.start)
 }
 
-internal spec fn items_in<T: Ordered + Copy + Owned>(
+internal spec fn items_within_run<T: Ordered + Copy + Owned>(
   bins: [Bin<T>],
   first: Span<T>,
   last: Span<T>,
 ) -> Int {
-  bins.sum(bin => if lies_in(bin.span, first, last) { bin.count } else { 0 })
+  bins.sum(bin => if is_within_run(bin.span, first, last) { bin.count } else { 0 })
 }
 
-spec fn items_meeting<T: Ordered + Copy + Owned>(
+spec fn items_overlapping_run<T: Ordered + Copy + Owned>(
   bins: [Bin<T>],
   first: Span<T>,
   last: Span<T>,
 ) -> Int {
-  bins.sum(bin => if meets(bin.span, first, last) { bin.count } else { 0 })
+  bins.sum(bin => if overlaps_run(bin.span, first, last) { bin.count } else { 0 })
 }

@@ -22,54 +22,55 @@ fn Counts.estimated_rows<T: Stepped>(self, bands: [Span<T>]) -> List<Int>? {
   claim (result is none) == any bin in @bins { stops_table(bin.span, bands) }
   claim if result is some(rows) { @has_room_in(bands, rows) }
 
-  // This has the units in each band.
-  var units = List.filled(bands.size, i128(0))
+  var band_units = List.filled(bands.size, i128(0))
   for done, bin in @bins {
-    invariant units.sum() == @bins[..done].sum(each => each.count) * units_per_item
+    invariant band_units.sum() == @bins[..done].sum(each => each.count) * units_per_item
     invariant every last in 0..bands.size {
       every first in 0..=last {
-        items_in(@bins[..done], bands[first], bands[last]) * units_per_item
-          <= units[first..last + 1].sum()
+        items_within_run(@bins[..done], bands[first], bands[last]) * units_per_item
+          <= band_units[first..last + 1].sum()
       }
     }
 
     reach = bin.reach_in(bands)
     proof cut_if_in_several_bands(bin, bands, reach)
-    add_from(edit units, reach.first, try bin.units_in_each(bands[reach.first..=reach.last]))
+    shares = try bin.units_in_each(bands[reach.first..=reach.last])
+    add_shares(edit band_units, reach.first, shares)
   }
 
-  sums = running_sums(units)
-  rows = rounded_rows(sums)
-  prove sums[0] == 0 and sums[bands.size] == @total * units_per_item
+  running_units = running_sums(band_units)
+  rows = rounded_rows(running_units)
+  prove running_units[0] == 0 and running_units[bands.size] == @total * units_per_item
   prove every last in 0..bands.size {
     every first in 0..=last {
-      items_in(@bins, bands[first], bands[last]) <= rows[first..last + 1].sum()
+      items_within_run(@bins, bands[first], bands[last]) <= rows[first..last + 1].sum()
     }
   } by {
-    prove sums[last + 1] - sums[first] == units[first..last + 1].sum()
+    prove running_units[last + 1] - running_units[first] == band_units[first..last + 1].sum()
   }
 
   rows
 }
 
-fn add_from(edit sums: [i128], first: Int, amounts: [i128]) {
-  proved require 0 <= first <= sums.size - amounts.size, every amount in amounts { amount >= 0 }
-  claim every at, sum in sums { sum >= (old sums)[at] }
-  claim sums.sum() == (old sums).sum() + amounts.sum()
-  claim every end in 0..=sums.size {
+// Adds one share to each band, starting with the band at `first`.
+fn add_shares(edit band_units: [i128], first: Int, shares: [i128]) {
+  proved require 0 <= first <= band_units.size - shares.size, every share in shares { share >= 0 }
+  claim every at, units in band_units { units >= (old band_units)[at] }
+  claim band_units.sum() == (old band_units).sum() + shares.sum()
+  claim every end in 0..=band_units.size {
     every start in 0..=end {
-      sums[start..end].sum() - (old sums)[start..end].sum()
-        >= if start <= first and first + amounts.size <= end { amounts.sum() } else { 0 }
+      band_units[start..end].sum() - (old band_units)[start..end].sum()
+        >= if start <= first and first + shares.size <= end { shares.sum() } else { 0 }
     }
   }
 
-  for at, amount in amounts { sums[first + at] += amount }
+  for at, share in shares { band_units[first + at] += share }
 }
 
 // The bin's units in each of the bands, which are just those that it has values in.
 fn Bin.units_in_each<T: Stepped>(self, bands: [Span<T>]) -> List<i128>? {
   proved require @count > 0, bands.size > 0
-  proved require every band in bands { @span.overlaps(band) }, fits_in(self, bands)
+  proved require every band in bands { @span.overlaps(band) }, can_be_tabulated(self, bands)
   claim (result is none) == (bands.size > 1 and width_of(@span) is none)
   claim if result is some(shares) {
     shares.size == bands.size
@@ -104,20 +105,20 @@ fn running_sums(amounts: [i128]) -> List<i128> {
 }
 
 // Rounds the running totals, and takes each from the next.
-fn rounded_rows(units: [i128]) -> List<Int> {
-  proved require units.size > 0, every sum in units { sum >= 0 }
-  claim result.size == units.size - 1
+fn rounded_rows(running_units: [i128]) -> List<Int> {
+  proved require running_units.size > 0, every sum in running_units { sum >= 0 }
+  claim result.size == running_units.size - 1
 
   // Each run of rows is less than one item from its units.
-  claim every end in 0..units.size {
+  claim every end in 0..running_units.size {
     every start in 0..=end {
       -units_per_item
-        < result[start..end].sum() * units_per_item - (units[end] - units[start])
+        < result[start..end].sum() * units_per_item - (running_units[end] - running_units[start])
         < units_per_item
     }
   }
 
-  totals = units.map(sum => nearest_whole(sum))
+  totals = running_units.map(sum => nearest_whole(sum))
   rows = List.filled_by(totals.size - 1, at => totals[at + 1] - totals[at])
   prove every end in 0..totals.size { rows[..end].sum() == totals[end] - totals[0] }
   rows
@@ -136,7 +137,7 @@ fn nearest_whole(units: i128) -> Int {
 internal spec fn Counts.has_room_in(self, bands: [Span<T>], rows: [Int]) -> Bool {
   rows.size == bands.size and rows.sum() == @total and every last in 0..bands.size {
     every first in 0..=last {
-      items_in(@bins, bands[first], bands[last]) <= rows[first..last + 1].sum()
+      items_within_run(@bins, bands[first], bands[last]) <= rows[first..last + 1].sum()
     }
   }
 }

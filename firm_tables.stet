@@ -13,8 +13,8 @@ pub fn Counts.table_in(self, bands: [Span<T>]) -> List<TableRow<T>> fails BandEr
   claim if succeeds {
     result.size == bands.size and every at, row in result {
       row.band == bands[at]
-        and row.count.are_of(@bins, bands[at], bands[at])
-        and row.running_total.are_of(@bins, bands[0], bands[at])
+        and row.count.agree_with_bins(@bins, bands[at], bands[at])
+        and row.running_total.agree_with_bins(@bins, bands[0], bands[at])
     }
   }
 
@@ -22,8 +22,8 @@ pub fn Counts.table_in(self, bands: [Span<T>]) -> List<TableRow<T>> fails BandEr
   reaches = @reaches_in(bands)
   rows = firm_rows(reaches, bands)
   prove every at, band in bands {
-    rows[at].count.are_of(@bins, band, band)
-      and rows[at].running_total.are_of(@bins, bands[0], band)
+    rows[at].count.agree_with_bins(@bins, band, band)
+      and rows[at].running_total.agree_with_bins(@bins, bands[0], band)
   } by {
     reaches_count_the_bins(self, bands, reaches, at, at)
     reaches_count_the_bins(self, bands, reaches, 0, at)
@@ -35,7 +35,9 @@ pub fn Counts.table_in(self, bands: [Span<T>]) -> List<TableRow<T>> fails BandEr
 fn firm_rows<T: Ordered + Copy + Owned>(reaches: [Reach], bands: [Span<T>]) -> List<TableRow<T>> {
   proved require are_among(reaches, bands.size)
   claim result.size == bands.size
-  claim every at, row in result { identical(row.band, bands[at]) and row.is_for(reaches, at) }
+  claim every at, row in result {
+    identical(row.band, bands[at]) and row.has_bounds_at(reaches, at)
+  }
 
   tallies = tally_by_band(reaches, bands)
   var rows = List<TableRow<T>>(), started = 0, ended = 0
@@ -43,7 +45,9 @@ fn firm_rows<T: Ordered + Copy + Owned>(reaches: [Reach], bands: [Span<T>]) -> L
     invariant started == items_reaching(reaches, reach => reach.first < done)
     invariant ended == items_reaching(reaches, reach => reach.last < done)
     invariant rows.size == done
-    invariant every at, row in rows { identical(row.band, bands[at]) and row.is_for(reaches, at) }
+    invariant every at, row in rows {
+      identical(row.band, bands[at]) and row.has_bounds_at(reaches, at)
+    }
 
     // The bounds are in order, and can't overflow, since each is part of the total.
     prove started + tally.starting == items_reaching(reaches, reach => reach.first <= done)
@@ -67,12 +71,12 @@ data Tally { starting: Int = 0, ending: Int = 0, inside: Int = 0 }
 
 fn tally_by_band<T: Ordered + Copy + Owned>(reaches: [Reach], bands: [Span<T>]) -> List<Tally> {
   proved require are_among(reaches, bands.size)
-  claim result.size == bands.size and every at, tally in result { tally.is_for(reaches, at) }
+  claim result.size == bands.size and every at, tally in result { tally.has_sums_at(reaches, at) }
 
   var tallies = bands.map(_ => Tally {})
   for done, reach in reaches {
     invariant tallies.size == bands.size
-      and every at, tally in tallies { tally.is_for(reaches[..done], at) }
+      and every at, tally in tallies { tally.has_sums_at(reaches[..done], at) }
 
     // No tally can overflow, since each is part of the total.
     spec so_far = reaches[..done].sum(each => each.count)
@@ -91,26 +95,29 @@ fn tally_by_band<T: Ordered + Copy + Owned>(reaches: [Reach], bands: [Span<T>]) 
 
 // Whether these are the items that must be in a run of bands, and those that could be.
 // proved_tables.stet shows that they're what `count_in` gives for it.
-internal spec fn Bounds.are_of<T: Ordered + Copy + Owned>(
+internal spec fn Bounds.agree_with_bins<T: Ordered + Copy + Owned>(
   self,
   bins: [Bin<T>],
   first: Span<T>,
   last: Span<T>,
 ) -> Bool {
-  @least == items_in(bins, first, last) and @most == items_meeting(bins, first, last)
+  @least == items_within_run(bins, first, last)
+    and @most == items_overlapping_run(bins, first, last)
 }
 
-// Whether these are the bounds for the bands from `first` through `last`.
-spec fn Bounds.is_for(self, reaches: [Reach], first: Int, last: Int) -> Bool {
+// The same as `agree_with_bins`, in terms of the bins' reaches and the bands' indexes.
+spec fn Bounds.agree_with_reaches(self, reaches: [Reach], first: Int, last: Int) -> Bool {
   @least == items_reaching(reaches, reach => first <= reach.first and reach.last <= last)
     and @most == items_reaching(reaches, reach => reach.first <= last and first <= reach.last)
 }
 
-spec fn TableRow.is_for(self, reaches: [Reach], at: Int) -> Bool {
-  @count.is_for(reaches, at, at) and @running_total.is_for(reaches, 0, at)
+// Whether the row has both pairs of bounds for the band at this index.
+spec fn TableRow.has_bounds_at(self, reaches: [Reach], at: Int) -> Bool {
+  @count.agree_with_reaches(reaches, at, at) and @running_total.agree_with_reaches(reaches, 0, at)
 }
 
-spec fn Tally.is_for(self, reaches: [Reach], at: Int) -> Bool {
+// Whether the tally has added up all of these reaches for the band at this index.
+spec fn Tally.has_sums_at(self, reaches: [Reach], at: Int) -> Bool {
   @starting == items_reaching(reaches, reach => reach.first == at)
     and @ending == items_reaching(reaches, reach => reach.last == at)
     and @inside == items_reaching(reaches, reach => reach.first == at and reach.last == at)

@@ -5,8 +5,9 @@ part proved_dealing, proved_estimates, proved_limits, proved_printing, proved_ta
 import time { Date }
 import ./bins {
   Bin, Bounds, Counts, HasLeast, Span, Stepped, are_adjoining, are_apart, bands_are_apart,
-  could_be_at_most, fits_in, has_edges_from, is_in_order, items_closed_above, items_in,
-  items_open_below, lies_in, meets, must_be_below, stated, values_in_answers,
+  could_be_at_most, can_be_tabulated, has_edges_from, is_in_order, items_closed_above,
+  items_within_run, items_open_below, is_within_run, overlaps_run, must_be_below, stated,
+  values_in_answers,
 }
 import ./scale { reaches_infinity, reaches_minus_infinity }
 

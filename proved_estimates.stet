@@ -88,13 +88,13 @@ spec fn group_of<T: HasLeast>(bin: Bin<T>, bands: [Span<T>]) -> Group {
 }
 
 proof fn group_is_in_bands<T: HasLeast>(bin: Bin<T>, bands: [Span<T>]) {
-  require fits_in(bin, bands)
+  require can_be_tabulated(bin, bands)
 
   spec group = group_of(bin, bands)
 
   claim 0 <= group.first <= group.last < bands.size
   claim every last in group.last..bands.size {
-    every first in 0..=group.first { lies_in(bin.span, bands[first], bands[last]) }
+    every first in 0..=group.first { is_within_run(bin.span, bands[first], bands[last]) }
   }
 
   claim every at in group.first..=group.last {
@@ -123,19 +123,19 @@ proof fn groups_have_room<T: HasLeast>(counts: Counts<T>, bands: [Span<T>], rows
   } by {
     prove every bin in counts.bins {
       if first <= group_of(bin, bands).first and group_of(bin, bands).last <= last {
-        lies_in(bin.span, bands[first], bands[last])
+        is_within_run(bin.span, bands[first], bands[last])
       }
     } by {
       group_is_in_bands(bin, bands)
     }
 
-    prove confined(groups, first, last) <= items_in(counts.bins, bands[first], bands[last])
+    prove confined(groups, first, last) <= items_within_run(counts.bins, bands[first], bands[last])
   }
 }
 
 // Puts each of a bin's items at the first value that the bin shares with its band.
 spec fn filled_from<T: HasLeast>(bin: Bin<T>, bands: [Span<T>], hand: [Int]) -> FilledBin<T> {
-  require fits_in(bin, bands)
+  require can_be_tabulated(bin, bands)
   require every row in hand {
     group_of(bin, bands).first <= row <= group_of(bin, bands).last
   }

@@ -149,12 +149,12 @@ pub proof fn assumed_rows_are_possible<T: Stepped>(
   prove limited.has_room_in(bands, rows)
   prove every last in 0..bands.size {
     every first in 0..=last {
-      items_in(counts.bins, bands[first], bands[last])
-        <= items_in(limited.bins, bands[first], bands[last])
+      items_within_run(counts.bins, bands[first], bands[last])
+        <= items_within_run(limited.bins, bands[first], bands[last])
     }
   } by {
     (lowest, highest) = (bands[first], bands[last])
-    narrower_bins_pass(counts, limits, span => lies_in(span, lowest, highest))
+    narrower_bins_pass(counts, limits, span => is_within_run(span, lowest, highest))
   }
 
   prove counts.has_room_in(bands, rows)

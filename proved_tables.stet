@@ -28,11 +28,11 @@ proof fn count_of_bands<T: HasLeast>(
   range: Span<T>,
 ) {
   require range.start == first.start, range.end == last.end, range.ends_after(range.start)
-  claim counts.count_in(range).are_of(counts.bins, first, last)
+  claim counts.count_in(range).agree_with_bins(counts.bins, first, last)
 
   prove every bin in counts.bins {
-    bin.span.is_within(range) == lies_in(bin.span, first, last)
-      and bin.span.overlaps(range) == meets(bin.span, first, last)
+    bin.span.is_within(range) == is_within_run(bin.span, first, last)
+      and bin.span.overlaps(range) == overlaps_run(bin.span, first, last)
   }
 }
 

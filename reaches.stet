@@ -10,7 +10,7 @@ fn Counts.reaches_in(self, bands: [Span<T>]) -> List<Reach> {
   proved require bands.size > 0
   claim result.size == @bins.size and are_among(result, bands.size)
   claim every at, reach in result {
-    not fits_in(@bins[at], bands) or reach.is_of(@bins[at], bands)
+    not can_be_tabulated(@bins[at], bands) or reach.locates(@bins[at], bands)
   }
 
   // Importers with float edges can't prove the claims of a `map` here.
@@ -28,11 +28,11 @@ fn Counts.reaches_in(self, bands: [Span<T>]) -> List<Reach> {
 fn Bin.reach_in(self, bands: [Span<T>]) -> Reach {
   proved require bands.size > 0
   claim 0 <= result.first <= result.last < bands.size and result.count == @count
-  claim if fits_in(self, bands) { result.is_of(self, bands) }
+  claim if can_be_tabulated(self, bands) { result.locates(self, bands) }
 
   first = bands[1..].partition_point(band => band.start <= @span.start)
   last = first + bands[first + 1..].partition_point(band => @span.ends_after(band.start))
-  proof if fits_in(self, bands) { neighbors_settle_reach(self, bands, first, last) }
+  proof if can_be_tabulated(self, bands) { neighbors_settle_reach(self, bands, first, last) }
   Reach { first, last, count: @count }
 }
 
@@ -46,7 +46,8 @@ spec fn items_reaching(reaches: [Reach], passes: fn(Reach) -> Bool) -> Int {
   reaches.sum(reach => if passes(reach) { reach.count } else { 0 })
 }
 
-spec fn Reach.is_of<T: Ordered + Copy + Owned>(self, bin: Bin<T>, bands: [Span<T>]) -> Bool {
+// Whether the reach has the bin's count, and just the bands that the bin has values in.
+spec fn Reach.locates<T: Ordered + Copy + Owned>(self, bin: Bin<T>, bands: [Span<T>]) -> Bool {
   0 <= @first <= @last < bands.size and @count == bin.count and every at, band in bands {
     (@first <= at) == band.ends_after(bin.span.start)
       and (at <= @last) == bin.span.ends_after(band.start)

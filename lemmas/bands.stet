@@ -29,7 +29,7 @@ proof fn pair_is_apart<T: Ordered + Copy + Owned>(bands: [Span<T>], i: Int, j: I
   }
 }
 
-internal proof fn within_if_it_lies_in<T: Ordered + Copy + Owned>(
+proof fn run_acts_as_range<T: Ordered + Copy + Owned>(
   span: Span<T>,
   first: Span<T>,
   last: Span<T>,
@@ -38,5 +38,5 @@ internal proof fn within_if_it_lies_in<T: Ordered + Copy + Owned>(
   require span.ends_after(span.start),
     identical(range.start, first.start),
     identical(range.end, last.end)
-  claim span.is_within(range) == lies_in(span, first, last)
+  claim span.is_within(range) == is_within_run(span, first, last)
 }

@@ -11,7 +11,7 @@ proof fn neighbors_settle_reach<T: Ordered + Copy + Owned>(
 ) {
   spec span = bin.span
 
-  require fits_in(bin, bands), 0 <= first <= last < bands.size
+  require can_be_tabulated(bin, bands), 0 <= first <= last < bands.size
   require first == 0 or bands[first].start <= span.start
   require first + 1 == bands.size or not (bands[first + 1].start <= span.start)
   require last == first or span.ends_after(bands[last].start)
@@ -54,22 +54,23 @@ proof fn cut_if_in_several_bands<T: Ordered + Copy + Owned>(
   bands: [Span<T>],
   reach: Reach,
 ) {
-  require fits_in(bin, bands), reach.is_of(bin, bands)
+  require can_be_tabulated(bin, bands), reach.locates(bin, bands)
   claim is_cut(bin.span, bands) == (reach.first < reach.last)
 }
 
 // What a bin's reach says of the bands from `first` through `last`.
-proof fn reach_meets_bands<T: Ordered + Copy + Owned>(
+proof fn reach_decides_run<T: Ordered + Copy + Owned>(
   bin: Bin<T>,
   bands: [Span<T>],
   reach: Reach,
   first: Int,
   last: Int,
 ) {
-  require fits_in(bin, bands), reach.is_of(bin, bands), 0 <= first <= last < bands.size
-  claim lies_in(bin.span, bands[first], bands[last])
+  require can_be_tabulated(bin, bands), reach.locates(bin, bands), 0 <= first <= last < bands.size
+  claim is_within_run(bin.span, bands[first], bands[last])
     == (first <= reach.first and reach.last <= last)
-  claim meets(bin.span, bands[first], bands[last]) == (reach.first <= last and first <= reach.last)
+  claim overlaps_run(bin.span, bands[first], bands[last])
+    == (reach.first <= last and first <= reach.last)
 
   // Importers with nested lists for edges need this step.
   prove (first <= reach.first) == (bands[first].start <= bin.span.start)
@@ -87,18 +88,18 @@ proof fn reaches_count_the_bins<T: Ordered + Copy + Owned>(
 ) {
   require counts.is_covered_by(bands), are_apart(bands), 0 <= first <= last < bands.size
   require reaches.size == counts.bins.size
-  require every at, reach in reaches { reach.is_of(counts.bins[at], bands) }
-  claim items_in(counts.bins, bands[first], bands[last])
+  require every at, reach in reaches { reach.locates(counts.bins[at], bands) }
+  claim items_within_run(counts.bins, bands[first], bands[last])
     == items_reaching(reaches, reach => first <= reach.first and reach.last <= last)
-  claim items_meeting(counts.bins, bands[first], bands[last])
+  claim items_overlapping_run(counts.bins, bands[first], bands[last])
     == items_reaching(reaches, reach => reach.first <= last and first <= reach.last)
 
   prove every at, reach in reaches {
-    lies_in(counts.bins[at].span, bands[first], bands[last])
+    is_within_run(counts.bins[at].span, bands[first], bands[last])
         == (first <= reach.first and reach.last <= last)
-      and meets(counts.bins[at].span, bands[first], bands[last])
+      and overlaps_run(counts.bins[at].span, bands[first], bands[last])
         == (reach.first <= last and first <= reach.last)
   } by {
-    reach_meets_bands(counts.bins[at], bands, reach, first, last)
+    reach_decides_run(counts.bins[at], bands, reach, first, last)
   }
 }
