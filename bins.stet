@@ -5,7 +5,7 @@ pub module
 
 part questions, estimates, limits
 part bands, reaches, firm_tables, estimated_tables
-part lemmas/bands, lemmas/reaches
+part lemmas/bins, lemmas/questions, lemmas/bands, lemmas/reaches
 
 import ./scale
 import ./span as spans
@@ -179,22 +179,9 @@ fn merged<T: Ordered + Copy + Owned>(take bins: List<Bin<T>>) -> List<Bin<T>> {
       last.span = last.span.in_first_wording(bin.span)
       last.count += bin.count
     } else {
-      // Importers with float edges need these steps.
-      proof if distinct_bins.last() is some(last) {
-        prove not bin.span.sorts_before(bins[at - 1].span)
-        prove last.span.sorts_before(bin.span) by {
-          spans.sorts_before_is_total(last.span, bins[at - 1].span)
-          spans.sorts_before_is_total(last.span, bin.span)
-          spans.sorts_before_is_transitive(bin.span, last.span, bins[at - 1].span)
-        }
-
-        prove every kept in distinct_bins {
-          kept.span.sorts_before(bin.span) and not bin.span.sorts_before(kept.span)
-        } by {
-          spans.sorts_before_is_total(last.span, bin.span)
-          spans.sorts_before_is_total(kept.span, bin.span)
-          spans.sorts_before_is_transitive(kept.span, last.span, bin.span)
-        }
+      // The list stays in order.
+      proof if at > 0 {
+        new_span_sorts_last(distinct_bins, bins[at - 1].span, bin.span)
       }
 
       distinct_bins.push(bin)
@@ -208,24 +195,8 @@ fn sort_by_edges<T: Ordered + Copy + Owned>(edit bins: List<Bin<T>>) {
   claim is_permutation(bins, old bins)
   claim every at in 1..bins.size { not bins[at].span.sorts_before(bins[at - 1].span) }
 
-  // The order is one that a sort can use. Importers with float edges need this step.
-  prove every a in bins {
-    every b in bins {
-      every c in bins {
-        not (a.span.sorts_before(b.span) and b.span.sorts_before(a.span))
-          and (not a.span.sorts_before(c.span)
-            or a.span.sorts_before(b.span)
-            or b.span.sorts_before(c.span))
-      }
-    }
-  } by {
-    // Importers with float edges need this too.
-    spans.sorts_before_is_total(a.span, b.span)
-
-    // They need this as well, though the package's own proof doesn't.
-    spans.sorts_before_is_transitive(b.span, a.span, c.span)
-  }
-
+  // The order is one that a sort can use.
+  proof edges_can_be_sorted(bins)
   bins.sort_with((a, b) => a.span.sorts_before(b.span))
 }
 

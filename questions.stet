@@ -78,22 +78,8 @@ fn Counts.values_between_ranks(self, first: Int, last: Int) -> Span<T> {
   claim has_edges_from(result, @bins)
 
   lowest = @span_by_start(first)
-  highest = span_by_end(@bins, last)
+  highest = @span_by_end(last)
   lowest.to_end_of(highest)
-}
-
-internal proof fn values_in_answers<T: Ordered + Copy + Owned>(
-  counts: Counts<T>,
-  rank: Int,
-  value: T,
-) {
-  spec below = must_be_below(counts.bins, value)
-  spec at_most = could_be_at_most(counts.bins, value)
-
-  claim (counts.value_at(rank) is some(span) and span.has(value))
-    == (0 <= rank < counts.total and below <= rank < at_most)
-  claim (counts.median() is some(span) and span.has(value))
-    == (counts.total > 0 and below <= counts.total / 2 and (counts.total - 1) / 2 < at_most)
 }
 
 // The span of the item at this rank, when every item is as low as its bin allows.
@@ -109,56 +95,26 @@ fn Counts.span_by_start(self, rank: Int) -> Span<T> {
 
   at = find_item(@bins, rank)
 
-  // Importers with lists of text for edges need these steps.
-  prove every value: T {
-    (@bins[at].span.start <= value) == (rank < could_be_at_most(@bins, value))
-  } by {
-    prove every j in 0..@bins.size {
-      every i in 0..j {
-        @bins[i].span.start <= value or not (@bins[j].span.start <= value)
-      }
-    } by {
-      // They need this lemma too, though the package's own proof doesn't.
-      spans.sorted_spans_start_in_order(@bins[i].span, @bins[j].span, value)
-    }
-
-    counted_from_the_front(@bins, at, rank, span => span.start <= value)
-  }
-
-  prove every bin in @bins[at..] { bin.span.ends_after(@bins[at].span.start) }
-  proof counted_from_the_front(@bins, at, rank, span => span.low() is none)
+  // The bins before this one start no later, and those after it no sooner.
+  proof start_bounds_the_rank(self, at, rank)
   @bins[at].span
 }
 
 // The span of the item at this rank, when every item is as high as its bin allows.
-fn span_by_end<T: Ordered + Copy + Owned>(bins: [Bin<T>], rank: Int) -> Span<T> {
-  proved require is_rank_in(bins, rank)
+fn Counts.span_by_end(self, rank: Int) -> Span<T> {
+  proved require 0 <= rank < @total
   claim every value: T {
-    result.ends_after(value) == (must_be_below(bins, value) <= rank)
+    result.ends_after(value) == (must_be_below(@bins, value) <= rank)
   }
 
-  claim result.is_open_above() == (items_closed_above(bins) <= rank)
-  claim any bin in bins { identical(bin.span, result) }
+  claim result.is_open_above() == (items_closed_above(@bins) <= rank)
+  claim any bin in @bins { identical(bin.span, result) }
 
-  by_end = sorted_by_end(bins)
+  by_end = sorted_by_end(@bins)
   at = find_item(by_end, rank)
 
-  // Importers with floats, text or tuples for edges need these steps.
-  prove every value: T {
-    by_end[at].span.ends_after(value) == (must_be_below(by_end, value) <= rank)
-  } by {
-    prove every j in 0..by_end.size {
-      every i in 0..j {
-        by_end[j].span.ends_after(value) or not by_end[i].span.ends_after(value)
-      }
-    } by {
-      spans.sorted_spans_end_in_order(by_end[i].span, by_end[j].span, value)
-    }
-
-    counted_from_the_front(by_end, at, rank, span => not span.ends_after(value))
-  }
-
-  proof counted_from_the_front(by_end, at, rank, span => not span.is_open_above())
+  // The bins before this one end no later, and those after it no sooner.
+  proof end_bounds_the_rank(by_end, at, rank)
   by_end[at].span
 }
 
@@ -168,37 +124,18 @@ fn sorted_by_end<T: Ordered + Copy + Owned>(bins: [Bin<T>]) -> List<Bin<T>> {
     every i in 0..j { not result[j].span.ends_before_end_of(result[i].span) }
   }
 
-  // The order is one that a sort can use. Importers with float edges need this step.
+  // The order is one that a sort can use.
   prove is_strict_weak_order(bins, (a, b) => a.span.ends_before_end_of(b.span))
   var by_end = copy bins
   by_end.sort_with((a, b) => a.span.ends_before_end_of(b.span))
   by_end
 }
 
-// If the bins that pass a test come first, then an item's bin passes just when more items do than
-// its rank.
-proof fn counted_from_the_front<T: Ordered + Copy + Owned>(
-  bins: [Bin<T>],
-  at: Int,
-  rank: Int,
-  passes: fn(Span<T>) -> Bool,
-) {
-  require 0 <= at < bins.size, every bin in bins { bin.count > 0 }
-  require bins[..at].sum(bin => bin.count) <= rank < bins[..at + 1].sum(bin => bin.count)
-  require every j in 0..bins.size {
-    every i in 0..j { passes(bins[i].span) or not passes(bins[j].span) }
-  }
-
-  claim passes(bins[at].span)
-    == (rank < bins.sum(bin => if passes(bin.span) { bin.count } else { 0 }))
-}
-
 // The index of the bin that holds an item, if items are numbered from 0 through the list.
 fn find_item<T: Ordered + Copy + Owned>(bins: [Bin<T>], rank: Int) -> Int {
   proved require is_rank_in(bins, rank)
   claim never panics
-  claim 0 <= result < bins.size
-  claim bins[..result].sum(bin => bin.count) <= rank < bins[..result + 1].sum(bin => bin.count)
+  claim holds_item(bins, result, rank)
 
   var passed = 0
   for at, bin in bins {
@@ -228,6 +165,12 @@ fn Counts.items_where(self, is_counted: fn(Span<T>) -> Bool) -> Int {
 
 spec fn is_rank_in<T: Ordered + Copy + Owned>(bins: [Bin<T>], rank: Int) -> Bool {
   0 <= rank < bins.sum(bin => bin.count) and every bin in bins { bin.count > 0 }
+}
+
+// Whether the bin at this index holds the item, if items are numbered from 0 through the list.
+spec fn holds_item<T: Ordered + Copy + Owned>(bins: [Bin<T>], at: Int, rank: Int) -> Bool {
+  0 <= at < bins.size
+    and bins[..at].sum(bin => bin.count) <= rank < bins[..at + 1].sum(bin => bin.count)
 }
 
 internal spec fn could_be_at_most<T: Ordered + Copy + Owned>(bins: [Bin<T>], value: T) -> Int {
