@@ -1,0 +1,52 @@
+// Lemmas about the order of spans and their edges. With nested lists for edges, an importer's
+// prover only finds such facts in lemmas as small as these.
+
+part of span
+
+internal proof fn sorts_before_is_total<T: Ordered + Copy + Owned>(a: Span<T>, b: Span<T>) {
+  claim not (a.sorts_before(b) and b.sorts_before(a))
+  claim (a == b) == (not a.sorts_before(b) and not b.sorts_before(a))
+}
+
+internal proof fn sorts_before_is_transitive<T: Ordered + Copy + Owned>(
+  a: Span<T>,
+  b: Span<T>,
+  c: Span<T>,
+) {
+  claim if a.sorts_before(b) and not c.sorts_before(b) { a.sorts_before(c) }
+  claim if not b.sorts_before(a) and b.sorts_before(c) { a.sorts_before(c) }
+}
+
+internal proof fn order_is_transitive<T: Ordered + Copy + Owned>(a: T, b: T, c: T) {
+  claim if a <= b and b <= c { a <= c }
+}
+
+internal proof fn lower_values_are_before_the_end<T: Ordered + Copy + Owned>(
+  span: Span<T>,
+  lower: T,
+  value: T,
+) {
+  claim if lower <= value and span.ends_after(value) { span.ends_after(lower) }
+}
+
+internal proof fn adjoining_spans_are_apart<T: Ordered + Copy + Owned>(a: Span<T>, b: Span<T>) {
+  claim if a.end is some(end) and end == b.start {
+    not a.ends_after(b.start) and a.start <= b.start
+  }
+}
+
+internal proof fn sorted_spans_start_in_order<T: Ordered + Copy + Owned>(
+  a: Span<T>,
+  b: Span<T>,
+  value: T,
+) {
+  claim if a.sorts_before(b) and b.start <= value { a.start <= value }
+}
+
+internal proof fn sorted_spans_end_in_order<T: Ordered + Copy + Owned>(
+  a: Span<T>,
+  b: Span<T>,
+  value: T,
+) {
+  claim if not b.ends_before_end_of(a) and a.ends_after(value) { b.ends_after(value) }
+}
