@@ -126,17 +126,12 @@ fn Span.without_start<T: Stepped>(self) -> Span<T> {
   Span { ..self, start, low_edge: :over(@start) }
 }
 
-// From this span's low edge to the other's high edge.
+// From this span's low edge to the other's high edge, each worded as it was there.
 internal fn Span.to_end_of(self, other: Span<T>) -> Span<T> {
   require other.ends_after(@start)
+  proved require @has_values(), other.has_values()
 
-  // Assumed limits may be empty. Their wording is dropped, since u8's "over 255" starts at 255.
-  Span {
-    start: @start,
-    end: other.end,
-    low_edge: if @low_edge is :over(_) and @is_empty() { :at_start } else { @low_edge },
-    ceiling: if other.is_empty() { none } else { other.ceiling },
-  }
+  Span { start: @start, end: other.end, low_edge: @low_edge, ceiling: other.ceiling }
 }
 
 fn next_value<T: Stepped>(value: T) -> T? {
