@@ -55,7 +55,7 @@ internal spec fn Counts.is_covered_by(self, bands: [Span<T>]) -> Bool {
 
 // Whether each band has values, and begins just where the one before ends.
 internal spec fn are_adjoining<T: Ordered + Copy + Owned>(bands: [Span<T>]) -> Bool {
-  (every band in bands { band.ends_after(band.start) })
+  (every band in bands { not band.is_empty() })
     and every at in 1..bands.size { bands[at - 1].end is some(end) and end == bands[at].start }
 }
 

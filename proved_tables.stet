@@ -27,7 +27,7 @@ proof fn count_of_bands<T: HasLeast>(
   last: Span<T>,
   range: Span<T>,
 ) {
-  require range.start == first.start, range.end == last.end, range.ends_after(range.start)
+  require range.start == first.start, range.end == last.end, not range.is_empty()
   claim counts.count_in(range).agree_with_bins(counts.bins, first, last)
 
   prove every bin in counts.bins {

@@ -176,6 +176,12 @@ pub fn Span.is_empty(self) -> Bool {
   not @has(@start)
 }
 
+// Stands for `not is_empty()` in the only two places where an importer's proofs can't use that:
+// - Span's own claims, since the claim on `is_empty` rests on those.
+// - A `proved require`. If one calls code, an importer only supposes that it returns, and is then
+//   refused under `must not panic`. Even `<` here does that.
+internal spec fn Span.has_values(self) -> Bool { @end != @start }
+
 // Whether some value is in both spans.
 pub fn Span.overlaps(self, other: Span<T>) -> Bool {
   claim result == any value: T { @has(value) and other.has(value) }
@@ -204,7 +210,3 @@ fn Span.is_open_below(self) -> Bool { @low_edge is :open }
 fn Span.has_high_edge(self) -> Bool { @end is not none or @ceiling is not none }
 
 internal spec fn Span.is_open_above(self) -> Bool { @end is none and @ceiling is none }
-
-// The opposite of `is_empty`, for a `proved require`. If one of those calls code, an importer only
-// supposes that it returns, and is then refused under `must not panic`. Even `<` here does that.
-internal spec fn Span.has_values(self) -> Bool { @end != @start }

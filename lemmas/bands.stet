@@ -35,8 +35,6 @@ proof fn run_acts_as_range<T: Ordered + Copy + Owned>(
   last: Span<T>,
   range: Span<T>,
 ) {
-  require span.ends_after(span.start),
-    identical(range.start, first.start),
-    identical(range.end, last.end)
+  require not span.is_empty(), identical(range.start, first.start), identical(range.end, last.end)
   claim span.is_within(range) == is_within_run(span, first, last)
 }

@@ -22,7 +22,7 @@ proof fn neighbors_settle_reach<T: Ordered + Copy + Owned>(
 
   // The bin starts in the first band, and reaches the last.
   prove bands[first].start <= span.start
-    and span.ends_after(span.start)
+    and not span.is_empty()
     and bands[first].ends_after(span.start)
     and span.ends_after(bands[last].start)
 

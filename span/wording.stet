@@ -33,7 +33,7 @@ fn Span.wording_order(self) -> (Bool, Bool) { (@low_edge is :over(_), @ceiling i
 // Whether each written edge agrees with `start` or `end`. Importers prove this again for their own
 // types, and taking the edges apart lets them do that without knowing how those are ordered.
 spec fn Span.is_worded_truly(self) -> Bool {
-  if not @ends_after(@start) { return @is_described_by_its_text() }
+  if not @has_values() { return @is_described_by_its_text() }
   not (@low_edge is :over(low) and not is_just_past(@start, low))
     and not (@ceiling is some(last) and not is_just_past(@end, last))
 }
