@@ -1,7 +1,8 @@
-import ./samples { Row, by_decade, by_life_stage, counts_of }
+import ./helpers { refusal_of }
+import ./samples { Row, by_decade, counts_of, surveys }
 
 test "a sum keeps each source's bins, and joins only those with the same edges" {
-  both = by_decade().plus(by_life_stage())
+  both = surveys()
   expect both.total == 150
   expect both.bins.map(bin => "{bin.span}: {bin.count}") == [
     "under 20: 10",
@@ -51,7 +52,7 @@ test "zero and minus zero are the same edge" {
 
 test "a subgroup comes out of the bins with its edges, and no others" {
   students = Counts.of([Bin(Span.until(18, 25), 14), Bin(Span.at_least(40), 1)])
-  rest = by_decade().plus(by_life_stage()).minus(students)
+  rest = surveys().minus(students)
   others = Counts.of([Bin(Span.until(25, 40), 30), Bin(Span.at_least(40), 5)])
   expect rest.total == 135 and rest == by_decade().plus(others)
 }
@@ -70,28 +71,21 @@ test "a subgroup with other edges is refused, whether they're finer, coarser or 
 
 test "a subgroup can't be larger than its bin, even if other bins overlap that" {
   too_many = Counts.of([Bin(Span.until(18, 25), 15)])
-  expect by_decade().plus(by_life_stage()).minus(too_many) fails NotASubgroup {
-    wanted: 15,
-    held: 14,
-    ..,
-  }
-}
-
-fn refusal_of(bins: [Bin<Int>], subgroup: [Bin<Int>]) -> Text {
-  _ = Counts.of(bins).minus(Counts.of(subgroup)) catch e { return "{e}" }
-  "nothing was refused"
+  expect surveys().minus(too_many) fails NotASubgroup { wanted: 15, held: 14, .. }
 }
 
 test "a refusal says which bin is at fault, and why" {
   teens = Span.until(13, 20)
   three = Bin(teens, 3)
-  expect refusal_of([three, Bin(teens, -1)], []) == "the bin at index 1 has a negative count"
-  expect refusal_of([Bin(Span.until(5, 5), 1)], [])
+  expect refusal_of(() => Counts.of([three, Bin(teens, -1)]))
+    == "the bin at index 1 has a negative count"
+  expect refusal_of(() => Counts.of([Bin(Span.until(5, 5), 1)]))
     == "the bin at index 0 has items, but no value fits in it"
-  expect refusal_of([three, Bin(teens, Int.max_value())], []) == "the total is too large for an Int"
-  expect refusal_of([three], [Bin(teens, 4)])
+  expect refusal_of(() => Counts.of([three, Bin(teens, Int.max_value())]))
+    == "the total is too large for an Int"
+  expect refusal_of(() => Counts.of([three]).minus(Counts.of([Bin(teens, 4)])))
     == `the subgroup has 4 items in "13 to under 20", but the whole has only 3`
-  expect refusal_of([three], [Bin(Span.below(20), 1)])
+  expect refusal_of(() => Counts.of([three]).minus(Counts.of([Bin(Span.below(20), 1)])))
     == `no occupied bin has the same edges as the subgroup's "under 20"`
 }
 

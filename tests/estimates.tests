@@ -1,8 +1,9 @@
 import bins { Bin, Bounds, Counts, Span, Stepped }
-import ../samples { Edge, Row, Shape, SmallCount, by_decade, by_life_stage, counts_of, span_of }
+import ../helpers { is_near }
+import ../samples { Edge, Row, Shape, SmallCount, by_decade, counts_of, span_of, surveys }
 
 test "an estimate takes its share of each bin that the range cuts" {
-  both = by_decade().plus(by_life_stage())
+  both = surveys()
   expect both.estimate_count_in(Span.until(20, 30)) == 40.0 + 10.0 + 10.0
   expect by_decade().estimate_count_in(Span.through(22, 26)) == 20.0
   expect by_decade().estimate_rank_of(35) == 65.0
@@ -59,18 +60,15 @@ test "the estimated median is the textbook one, if the middle items share a bin"
     Bin(Span.at_least(20.0), each(6, 7)),
   ])
   textbook = 10.0 + (F64(marks.total) / 2.0 - 5.0) / 8.0 * 10.0
-  expect marks.estimate_median() is some(median) and (median - textbook).abs() < 1e-12
-}
-
-fn is_near(estimate: F64?, expected: F64) -> Bool {
-  estimate is some(value) and (value - expected).abs() < 1e-9
+  expect is_near(marks.estimate_median(), textbook, 1e-12)
 }
 
 test "the estimated median is halfway between middle items in different bins" {
   // The textbook formula would give 10, the edge between them.
   counts = Counts.of([Bin(Span.until(0.0, 10.0), 5), Bin(Span.until(10.0, 1000.0), 5)])
-  expect is_near(counts.estimate_value_at(4), 9.0) and is_near(counts.estimate_value_at(5), 109.0)
-  expect is_near(counts.estimate_median(), 59.0)
+  expect is_near(counts.estimate_value_at(4), 9.0, 1e-9)
+  expect is_near(counts.estimate_value_at(5), 109.0, 1e-9)
+  expect is_near(counts.estimate_median(), 59.0, 1e-9)
 }
 
 test "there's no estimated median if either middle item is in an open-ended bin" {
@@ -104,16 +102,16 @@ test "each item is estimated at the middle of its share of its bin" (
   }
 
   counts = Counts.of(grouped)
-  for rank, item in items { expect is_near(counts.estimate_value_at(rank), item) }
+  for rank, item in items { expect is_near(counts.estimate_value_at(rank), item, 1e-9) }
   if not items.is_empty() {
     median = (items[(items.size - 1) / 2] + items[items.size / 2]) / 2.0
-    expect is_near(counts.estimate_median(), median)
+    expect is_near(counts.estimate_median(), median, 1e-9)
   }
 }
 
 test "an estimated value draws on every bin that overlaps there" {
   // An estimated 10 + 40 + 14 + 10 of the 150 are under 30, and each year from there adds 3 + 2.
-  both = by_decade().plus(by_life_stage())
+  both = surveys()
   expect both.estimate_value_at(each(74, 78)) == 30
   expect both.estimate_value_at(73) == 29 and both.estimate_value_at(79) == 31
   expect both.estimate_median() == 30
@@ -143,7 +141,7 @@ test "evenly spread items are estimated exactly" (
   counts = Counts.of(grouped)
   for rank, item in items.sorted() { expect counts.estimate_value_at(rank) == item }
   in_range = items.count(item => span_of(range).has(item))
-  expect is_near(counts.estimate_count_in(span_of(range)), F64(in_range))
+  expect is_near(counts.estimate_count_in(span_of(range)), F64(in_range), 1e-9)
 }
 
 fn are_within_bounds<T: Stepped>(counts: Counts<T>, rank: Int) -> Bool {

@@ -1,13 +1,10 @@
 // For estimates, a float bin that reaches an infinity is open at that end.
 
 import bins { Bin, Counts, HasLeast, NotASubgroup, Span, Stepped }
+import ../helpers { is_near }
 import ../samples { Cuts, Shape, SmallCount }
 
 const infinity = F64.infinity()
-
-fn is_near(estimate: F64?, expected: F64) -> Bool {
-  estimate is some(value) and (value - expected).abs() < 1e-5
-}
 
 fn three_bands() -> List<Span<F64>> {
   [Span.at_most(5.0), Span.above_through(5.0, 30.0), Span.above(30.0)]
@@ -22,8 +19,8 @@ test "a bin that reaches -Infinity has no estimates until it takes the low limit
   expect counts.estimate_table_in(three_bands()) is none
 
   assumed = counts.assuming(Span.until(0.0, 60.0))
-  expect is_near(assumed.estimate_median(), 6.25)
-  expect is_near(assumed.estimate_count_in(Span.at_most(5.0)), 4.0)
+  expect is_near(assumed.estimate_median(), 6.25, 1e-5)
+  expect is_near(assumed.estimate_count_in(Span.at_most(5.0)), 4.0, 1e-5)
   expect assumed.estimate_table_in(three_bands()) == [4, 6, 0]
 }
 
@@ -38,8 +35,8 @@ test "so does one of F32s" {
   expect counts.estimate_table_in(bands) is none
 
   assumed = counts.assuming(Span<F32>.until(0.0, 60.0))
-  expect is_near(assumed.estimate_median().map(median => F64(median)), 6.25)
-  expect is_near(assumed.estimate_count_in(bands[0]), 4.0)
+  expect is_near(assumed.estimate_median().map(median => F64(median)), 6.25, 1e-5)
+  expect is_near(assumed.estimate_count_in(bands[0]), 4.0, 1e-5)
   expect assumed.estimate_table_in(bands) == [4, 6, 0]
 }
 
@@ -53,7 +50,7 @@ test "a bin that reaches Infinity has no estimates until it takes the high limit
   expect counts.estimate_median() is none
 
   assumed = counts.assuming(Span.until(0.0, 60.0))
-  expect is_near(assumed.estimate_median(), 28.75)
+  expect is_near(assumed.estimate_median(), 28.75, 1e-5)
   expect assumed.estimate_table_in(three_bands()) == [1, 4, 5]
 }
 
@@ -185,13 +182,13 @@ test "the floats next to the least and greatest finite ones are ordinary edges" 
   near = stepped(F64.max_value(), -1)
   counts = Counts.of([Bin(Span.through(-near, 0.0), 8), Bin(Span.through(0.0, near), 8)])
   assumed = counts.assuming(Span.until(-1.0, 1.0))
-  expect is_near(assumed.estimate_count_in(Span.until(-near / 2.0, near / 4.0)), 6.0)
+  expect is_near(assumed.estimate_count_in(Span.until(-near / 2.0, near / 4.0)), 6.0, 1e-5)
 }
 
 test "so are the F64s that have the positions of an F32's ends" {
   tiny = stepped(0.0, Int(F32.max_value().position()))
   counts = Counts.of([Bin(Span.through(-tiny, tiny), 8)])
-  expect is_near(counts.assuming(Span.until(0.0, 0.0)).estimate_rank_of(0.0), 4.0)
+  expect is_near(counts.assuming(Span.until(0.0, 0.0)).estimate_rank_of(0.0), 4.0, 1e-5)
 }
 
 test "a finite bin that's too wide for an F64 has no estimates, and takes no limits" {
@@ -220,7 +217,7 @@ Dose is HasLeast, Stepped {
 
 test "other types' edges stand, even where their widths or positions are like a float's" {
   doses = Counts.of([Bin(Span<Dose>.until(1, 100), 8)])
-  expect is_near(doses.assuming(Span<Dose>.until(20, 30)).estimate_rank_of(10), 4.0)
+  expect is_near(doses.assuming(Span<Dose>.until(20, 30)).estimate_rank_of(10), 4.0, 1e-5)
 
   top = Int(F32.max_value().position())
   numbers = Counts.of([Bin(Span<Int>.through(-top, top), 2 * top + 1)])

@@ -1,4 +1,5 @@
 import bins { BandError, Bin, Counts, EdgeError, OutsideLimits, Span }
+import ../helpers { refusal_of }
 import ../samples { Cuts, Row, Shape, bands_at, counts_of, span_of, surveys }
 
 test "the surveys have a table that cuts their open bins once both ends are limited" {
@@ -41,26 +42,22 @@ test "a NaN is refused only after the limits" {
   expect counts.assuming(Span.below(6.0)).estimate_rank_of(nan) fails EdgeError.not_a_number
 }
 
-fn refusal_of(limits: Span<Int>, bands: [Span<Int>]) -> Text {
-  _ = surveys().assuming(limits).estimate_table_in(bands) catch e { return "{e}" }
-  "nothing was refused"
-}
-
 test "a refusal names the first bin that the limits leave with no value" {
   bands = bands_at([30])
-  expect refusal_of(Span.until(20, 40), bands)
+  expect refusal_of(() => surveys().assuming(Span.until(20, 40)).estimate_table_in(bands))
     == `the assumed limits leave no value in the bin "under 20"`
-  expect refusal_of(Span.until(19, 40), bands)
+  expect refusal_of(() => surveys().assuming(Span.until(19, 40)).estimate_table_in(bands))
     == `the assumed limits leave no value in the bin "40 and over"`
-  expect refusal_of(Span.until(19, 41), bands) == "nothing was refused"
+  expect refusal_of(() => surveys().assuming(Span.until(19, 41)).estimate_table_in(bands))
+    == "nothing was refused"
 }
 
 test "a table's bands are checked first, against the bins as their sources gave them" {
-  limits = each(Span.until(0, 90), Span.until(20, 40))
-  expect refusal_of(limits, []) == "a table needs at least one band"
-  expect refusal_of(limits, [Span.below(20), Span.at_least(21)])
+  assumed = surveys().assuming(each(Span.until(0, 90), Span.until(20, 40)))
+  expect refusal_of(() => assumed.estimate_table_in([])) == "a table needs at least one band"
+  expect refusal_of(() => assumed.estimate_table_in([Span.below(20), Span.at_least(21)]))
     == "the band at index 1 doesn't begin where the one before ends"
-  expect refusal_of(limits, [Span.until(0, 40), Span.until(40, 120)])
+  expect refusal_of(() => assumed.estimate_table_in([Span.until(0, 40), Span.until(40, 120)]))
     == `the bin "under 20" has a value that's in no band`
 }
 

@@ -2,6 +2,7 @@
 
 import bins { Bin, Counts, Span }
 import time { Date }
+import ../helpers { refusal_of }
 
 fn text_of<T: Ordered + Copy + Owned + Shown>(answer: Span<T>?) -> Text {
   if answer is some(span) { "{span}" } else { "no answer" }
@@ -43,11 +44,6 @@ test "floats that include their high edge, as bins, answers and bands" {
   expect text_of(rainfall().value_at(8)) == "over 25"
   expect rainfall().table_in(bands()).map(row => "{row.band} | {row.count}")
     == ["5 and under | 0 to 3", "over 5 through 25 | 5 to 8", "over 25 | exactly 1"]
-}
-
-fn refusal_of<R: Owned, E: Shown>(call: fn() -> R fails E) -> Text {
-  _ = call() catch e { return "{e}" }
-  "nothing was refused"
 }
 
 test "a refusal names a bin as it was written" {

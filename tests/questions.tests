@@ -1,15 +1,15 @@
 import bins { Bin, Bounds, Counts, Span }
-import ../samples { by_decade, by_life_stage }
+import ../samples { by_decade, surveys }
 
 test "a range that cuts through bins has bounds from each source's own bins" {
-  both = by_decade().plus(by_life_stage())
+  both = surveys()
   expect both.count_in(Span.until(18, 25)) == Bounds { least: 14, most: 64 }
   expect "{both.count_in(Span.until(20, 30))}" == "40 to 84"
   expect both.count_in(Span.until(20, 30)).exact() is none
 }
 
 test "a range whose ends cut no bin is counted exactly" {
-  both = by_decade().plus(by_life_stage())
+  both = surveys()
   expect both.count_in(Span.below(40)).exact() == 124
   expect "{both.count_in(Span.at_least(40))}" == "exactly 26"
 }

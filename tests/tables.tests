@@ -63,7 +63,7 @@ test "bands that reach the ends of a type cover its open bins, and no band can f
 }
 
 // Both tables have to refuse the bands in the same way.
-fn refusal_of(bands: [Span<Int>]) -> BandError<Int>? {
+fn band_error_for(bands: [Span<Int>]) -> BandError<Int>? {
   counts = surveys()
   var firm: BandError<Int>? = none, estimated: BandError<Int>? = none
   _ = counts.table_in(bands) catch e { firm = e }
@@ -72,25 +72,26 @@ fn refusal_of(bands: [Span<Int>]) -> BandError<Int>? {
   firm
 }
 
-test "a table needs a band" { expect refusal_of([]) == :no_bands }
+test "a table needs a band" { expect band_error_for([]) == :no_bands }
 
 test "a band that leaves a gap, overlaps, is out of order or is empty is refused by its index" {
   young = Span.below(20)
-  expect refusal_of([young, Span.at_least(21)]) == :misplaced_band(1)
-  expect refusal_of([young, Span.through(20, 30), Span.at_least(30)]) == :misplaced_band(2)
-  expect refusal_of([Span.at_least(20), young]) == :misplaced_band(1)
-  expect refusal_of([young, Span.until(20, 20), Span.at_least(20)]) == :empty_band(1)
-  expect refusal_of([Span.until(20, 20), Span.at_least(20)]) == :empty_band(0)
+  expect band_error_for([young, Span.at_least(21)]) == :misplaced_band(1)
+  expect band_error_for([young, Span.through(20, 30), Span.at_least(30)]) == :misplaced_band(2)
+  expect band_error_for([Span.at_least(20), young]) == :misplaced_band(1)
+  expect band_error_for([young, Span.until(20, 20), Span.at_least(20)]) == :empty_band(1)
+  expect band_error_for([Span.until(20, 20), Span.at_least(20)]) == :empty_band(0)
 }
 
 test "the first bin with a value in no band is named" {
-  expect refusal_of([Span.until(0, 40), Span.until(40, 120)]) == :bin_not_covered(Span.below(20))
-  expect refusal_of([Span.below(39)]) == :bin_not_covered(Span.until(25, 40))
+  expect band_error_for([Span.until(0, 40), Span.until(40, 120)])
+    == :bin_not_covered(Span.below(20))
+  expect band_error_for([Span.below(39)]) == :bin_not_covered(Span.until(25, 40))
 }
 
 test "the first bad band is reported, before any bin" {
   bands = [Span.until(0, 10), Span.until(11, 20), Span.until(20, 20)]
-  expect refusal_of(bands) == :misplaced_band(1)
+  expect band_error_for(bands) == :misplaced_band(1)
 }
 
 test "a refusal says what's at fault" {
