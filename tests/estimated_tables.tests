@@ -54,14 +54,14 @@ fn check_against_values<T: Stepped>(counts: Counts<T>, bands: [Span<T>]) {
 
 type Tenths = Int where 0 <= it <= 30
 type FewItems = Int where 1 <= it <= 5
-type Groups = List<(Tenths, Tenths, FewItems)> where it.size <= 4
+type ClosedBins = List<(Tenths, Tenths, FewItems)> where it.size <= 4
 
-test "the rows agree with the estimated values at each rank" (groups: Groups, cut: Tenths) {
-  whole = groups.map(((a, b, count)) => Bin(Span<Int>.through(min(a, b), max(a, b)), count))
+test "the rows agree with the estimated values at each rank" (closed: ClosedBins, cut: Tenths) {
+  whole = closed.map(((a, b, count)) => Bin(Span<Int>.through(min(a, b), max(a, b)), count))
   check_against_values(Counts.of(whole), bands_at([cut, 10, 20]))
 
   // Tenths aren't exact as floats, so these are often a rounding error away from a tie.
-  tenths = groups.map(((a, b, count)) => {
+  tenths = closed.map(((a, b, count)) => {
     Bin(Span.until(F64(min(a, b)) / 10.0, F64(max(a, b) + 1) / 10.0), count)
   })
 
@@ -74,8 +74,8 @@ test "they agree even where a count is over a half by less than the shares can s
   check_against_values(counts, [Span.until(0.0, 1.0), Span.at_least(1.0)])
 }
 
-test "joining two bands adds their rows" (groups: Groups, cut: Tenths) {
-  counts = Counts.of(groups.map(((a, b, count)) => {
+test "joining two bands adds their rows" (closed: ClosedBins, cut: Tenths) {
+  counts = Counts.of(closed.map(((a, b, count)) => {
     Bin(Span<Int>.through(min(a, b), max(a, b)), count)
   }))
 

@@ -11,7 +11,7 @@ data Group { start: Start, width: Width, count: Count }
 
 type Groups = List<Group> where it.size <= 4
 
-fn counts_of(groups: [Group]) -> Counts<Int> {
+fn counts_from_groups(groups: [Group]) -> Counts<Int> {
   Counts.of(groups.map(group => {
     Bin(Span<Int>.until(group.start, group.start + group.width), group.count)
   }))
@@ -36,7 +36,7 @@ fn reaches(groups: [Group], rank: Int, value: Int) -> Bool {
 }
 
 fn check_values(groups: [Group]) {
-  counts = counts_of(groups)
+  counts = counts_from_groups(groups)
   for rank in 0..counts.total {
     value = counts.estimate_value_at(rank) else panic("no bin is open-ended")
     expect reaches(groups, rank, value) and not reaches(groups, rank, value + 1)
@@ -59,7 +59,7 @@ test "that holds for every small bin, alone or on another that's twice as wide" 
 }
 
 test "an estimated rank that's a whole or a half is exact" (groups: Groups) {
-  counts = counts_of(groups)
+  counts = counts_from_groups(groups)
   for value in -20..=120 {
     (numerator, denominator) = items_under(groups, value)
     if 2 * numerator % denominator == 0 {
@@ -69,7 +69,7 @@ test "an estimated rank that's a whole or a half is exact" (groups: Groups) {
 }
 
 fn check_table(groups: [Group], edges: [Int]) {
-  counts = counts_of(groups)
+  counts = counts_from_groups(groups)
   bands = bands_at(edges)
   rows = counts.estimate_table_in(bands) else panic("no bin is open-ended")
   expect rows.size == bands.size and rows.sum() == counts.total

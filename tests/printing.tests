@@ -4,7 +4,7 @@ import bins { Bin, Counts, Span }
 import time { Date }
 import ../helpers { refusal_of }
 
-fn text_of<T: Ordered + Copy + Owned + Shown>(answer: Span<T>?) -> Text {
+fn answer_text<T: Ordered + Copy + Owned + Shown>(answer: Span<T>?) -> Text {
   if answer is some(span) { "{span}" } else { "no answer" }
 }
 
@@ -41,7 +41,7 @@ test "floats that include their high edge, as bins, answers and bands" {
   expect "{median}" == "over 10 through 25"
   expect median.low() == 10.000000000000002 and median.last() == 25.0
   expect median.high() == 25.000000000000004
-  expect text_of(rainfall().value_at(8)) == "over 25"
+  expect answer_text(rainfall().value_at(8)) == "over 25"
   expect rainfall().table_in(bands()).map(row => "{row.band} | {row.count}")
     == ["5 and under | 0 to 3", "over 5 through 25 | 5 to 8", "over 25 | exactly 1"]
 }
@@ -59,17 +59,17 @@ test "a refusal names a bin as it was written" {
 
 test "an answer prints each edge as the bin that it came from has it" {
   counts = Counts.of([Bin(Span.until(0.0, 30.0), 1), Bin(Span.above_through(10.0, 20.0), 1)])
-  expect text_of(counts.value_at(0)) == "0 through 20"
-  expect text_of(counts.value_at(1)) == "over 10 to under 30"
-  expect text_of(counts.median()) == "0 to under 30"
+  expect answer_text(counts.value_at(0)) == "0 through 20"
+  expect answer_text(counts.value_at(1)) == "over 10 to under 30"
+  expect answer_text(counts.median()) == "0 to under 30"
 }
 
 test "a sum keeps each source's wording" {
   by_decade = Counts.of([Bin(Span.below(20), 10), Bin(Span.until(20, 30), 40)])
   both = by_decade.plus(Counts.of([Bin(Span.through(18, 24), 14), Bin(Span.above(64), 6)]))
   expect listed(both) == ["under 20", "18 through 24", "20 to under 30", "over 64"]
-  expect text_of(both.value_at(10)) == "18 through 24"
-  expect text_of(both.value_at(69)) == "over 64"
+  expect answer_text(both.value_at(10)) == "18 through 24"
+  expect answer_text(both.value_at(69)) == "over 64"
 }
 
 fn january(day: Int) -> Date { Date.of(2026, 1, day) else panic("that's a date") }
@@ -82,7 +82,7 @@ test "bytes, at the end of the type" {
   expect "{Span<u8>.through(250, 255)}" == "250 through 255"
   expect "{Span<u8>.above(255)}" == "over 255" and Span<u8>.above(255).is_empty()
   counts = Counts.of([Bin(Span<u8>.below(10), 1), Bin(Span<u8>.at_least(20), 1)])
-  expect text_of(counts.median()) == "any value"
+  expect answer_text(counts.median()) == "any value"
 }
 
 expect "{Span.above_through(5, 5)}" == "over 5 through 5"

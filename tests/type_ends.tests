@@ -8,28 +8,31 @@
 import bins { Bin, Bounds, Counts, HasLeast, Span, Stepped }
 import time { Date }
 
-// Both neighbors of each edge are places too, so the nine values behave as the whole type does.
-table Edge    | place: Int {
-  least       | 0
-  second      | 1
-  middle      | 4
-  second_last | 7
-  greatest    | 8
+// The places that can be edges. Both neighbors of each are places too, so the nine values behave as
+// the whole type does.
+table Landmark | place: Int {
+  least        | 0
+  second       | 1
+  middle       | 4
+  second_last  | 7
+  greatest     | 8
 }
 
 type Form =
-  | until(Edge, Edge)
-  | through(Edge, Edge)
-  | above_through(Edge, Edge)
-  | at_least(Edge)
-  | above(Edge)
-  | below(Edge)
-  | at_most(Edge)
+  | until(Landmark, Landmark)
+  | through(Landmark, Landmark)
+  | above_through(Landmark, Landmark)
+  | at_least(Landmark)
+  | above(Landmark)
+  | below(Landmark)
+  | at_most(Landmark)
 
 // The bin of each item.
 type Items = List<Form> where it.size <= 3
 
-fn in_order(a: Edge, b: Edge) -> (Int, Int) { (min(a.place, b.place), max(a.place, b.place)) }
+fn in_order(a: Landmark, b: Landmark) -> (Int, Int) {
+  (min(a.place, b.place), max(a.place, b.place))
+}
 
 fn Form.holds(self, place: Int) -> Bool {
   match self {
@@ -67,7 +70,7 @@ fn Form.ends(self) -> (Int, Int) {
 }
 
 // The text of a span that has one form's low edge and another's high edge.
-fn text_of<T: Shown>(lower: Form, upper: Form, values: [T]) -> Text {
+fn expected_text<T: Shown>(lower: Form, upper: Form, values: [T]) -> Text {
   (low, if_open_above) = match lower {
     :until(a, b) | :through(a, b) => ("{values[in_order(a, b).0]}", " and over")
     :above_through(a, b) => ("over {values[in_order(a, b).0]}", "")
@@ -174,15 +177,15 @@ fn check_span<T: Stepped + Shown>(answer: Span<T>?, expected: Reach?, values: [T
   expect span.last() == values.get(highest)
   expect span.high() == values.get(highest + 1)
   expect lower.ends().0 == lowest and upper.ends().1 == highest
-  expect "{span}" == text_of(lower, upper, values)
+  expect "{span}" == expected_text(lower, upper, values)
 }
 
 fn Model.check<T: Stepped + Shown>(self, values: [T]) {
   counts = Counts.of(@items.map(item => Bin(item.span(values), 1)))
   expect counts.count_in(@range.span(values)) == @count
   expect @range.span(values).is_empty() == @range.is_empty()
-  expect "{@range.span(values)}" == text_of(@range, @range, values)
-  expect counts.bins.map(bin => "{bin.span}") == @bins.map(bin => text_of(bin, bin, values))
+  expect "{@range.span(values)}" == expected_text(@range, @range, values)
+  expect counts.bins.map(bin => "{bin.span}") == @bins.map(bin => expected_text(bin, bin, values))
   for place, value in values { expect counts.rank_of(value) == @ranks[place] }
   for rank, expected in @at_ranks { check_span(counts.value_at(rank), expected, values) }
   check_span(counts.median(), @median, values)
@@ -235,9 +238,9 @@ test "money, dates and a user's type agree with all placements" (items: Items, r
 
 fn all_forms() -> List<Form> {
   var forms = List<Form>()
-  for a in Edge.all {
+  for a in Landmark.all {
     forms.extend([:at_least(a), :above(a), :below(a), :at_most(a)])
-    for b in Edge.all.filter(b => a.place <= b.place) {
+    for b in Landmark.all.filter(b => a.place <= b.place) {
       forms.extend([:until(a, b), :through(a, b), :above_through(a, b)])
     }
   }
