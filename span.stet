@@ -139,8 +139,8 @@ fn next_value<T: Stepped>(value: T) -> T? {
   claim every other: T { (value < other) == (result is some(next) and next <= other) }
   claim if result is some(next) { value < next }
 
-  // Importers need this step for code that's generic.
-  prove T.at_position(value.position()) == value
+  // The value has a place in its type's numbering.
+  proof position_leads_back(value)
   T.at_position(try value.position().checked_add(1))
 }
 
@@ -165,6 +165,9 @@ pub fn Span.last<T: Stepped>(self) -> T? {
   claim (result is none) == (@is_empty() or @is_open_above())
 
   end = @end else return @ceiling
+
+  // Unless the span is empty, the position before its end has a value.
+  proof some_value_is_just_below(@start, end)
   if @is_empty() { none } else { T.at_position(end.position() - 1) }
 }
 

@@ -50,3 +50,22 @@ internal proof fn sorted_spans_end_in_order<T: Ordered + Copy + Owned>(
 ) {
   claim if not b.ends_before_end_of(a) and a.ends_after(value) { b.ends_after(value) }
 }
+
+proof fn some_value_is_just_below<T: Stepped>(start: T, end: T) {
+  require start == start, end == end
+  claim if start < end {
+    start.position() < end.position() and T.at_position(end.position() - 1) is not none
+  }
+
+  // The start has a place in the numbering.
+  position_leads_back(start)
+
+  // So does the end, and none between them is skipped.
+  position_leads_back(end)
+}
+
+// In an importer's generic code, this is only known from the claims on `Stepped`.
+proof fn position_leads_back<T: Stepped>(value: T) {
+  require value == value
+  claim T.at_position(value.position()) == value
+}
