@@ -2,12 +2,7 @@
 # A program that forbids panics has to be released with the calls that README.md says never panic.
 set -eu
 
-package=$PWD
-work=$(mktemp -d)
-trap 'rm -rf "$work"' EXIT
-stet new "$work/user" tool empty > /dev/null
-cd "$work/user"
-stet add "$package" local/bins > /dev/null
+. test/support/new_importer.sh
 
 cat > src/main.stet <<'END'
 must not panic
@@ -20,8 +15,8 @@ fn main() {
 }
 END
 
-stet release > report.txt 2>&1 || { cat report.txt; exit 1; }
-[ "$(out/main)" = '2 to 3' ] || { echo "It printed $(out/main)."; exit 1; }
+expect_released
+expect_output '2 to 3'
 
 # The same goes for every call in that promise. slow/never_panics.sh passes the other types.
 calls=${1:-'ask_stepped<Int>(1, 2)'}
@@ -53,4 +48,4 @@ fn main() {
 }
 END
 
-stet release > report.txt 2>&1 || { cat report.txt; exit 1; }
+expect_released

@@ -3,12 +3,7 @@
 # So its estimates can't go by positions, and it has to say how wide a run of its values is.
 set -eu
 
-package=$PWD
-work=$(mktemp -d)
-trap 'rm -rf "$work"' EXIT
-stet new "$work/user" tool empty > /dev/null
-cd "$work/user"
-stet add "$package" local/bins > /dev/null
+. test/support/new_importer.sh
 
 # Takes the line for `width_through`.
 run_with() {
@@ -32,12 +27,6 @@ fn main() {
 }
 END
   stet run > report.txt 2>&1
-}
-
-stop() {
-  echo "$1"
-  cat report.txt
-  exit 1
 }
 
 run_with 'fn width_through(self, last: Meters) -> F64 { F64.width_through(self, last) }' ||

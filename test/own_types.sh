@@ -3,12 +3,7 @@
 # numbered soundly, and refuse each that isn't.
 set -eu
 
-package=$PWD
-work=$(mktemp -d)
-trap 'rm -rf "$work"' EXIT
-stet new "$work/user" tool empty > /dev/null
-cd "$work/user"
-stet add "$package" local/bins > /dev/null
+. test/support/new_importer.sh
 
 # Takes the bodies of `least`, `position` and `at_position`.
 prove_with() {
@@ -30,12 +25,6 @@ fn main() {
 }
 END
   stet prove > report.txt 2>&1
-}
-
-stop() {
-  echo "$1"
-  cat report.txt
-  exit 1
 }
 
 # Takes a description of the fault, and then the three bodies.

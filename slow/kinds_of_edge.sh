@@ -1,15 +1,11 @@
 #!/bin/sh
 # If an importer has a Stepped type of its own, or claims that rest on the package's, its
 # `stet prove` proves some of the package's claims again, for all the edges that it uses and with
-# none of the proofs that are saved here. This checks that it passes for each kind of edge.
+# none of the proofs that are saved here. This checks that it passes for each kind of edge, and that
+# the program is released. It takes minutes, so run it by hand, from the package's folder.
 set -eu
 
-package=$PWD
-work=$(mktemp -d)
-trap 'rm -rf "$work"' EXIT
-stet new "$work/user" tool empty > /dev/null
-cd "$work/user"
-stet add "$package" local/bins > /dev/null
+. test/support/new_importer.sh
 
 cat > generic.txt <<'END'
 import local/bins { Bin, Counts, HasLeast, Span, Stepped }
@@ -36,23 +32,6 @@ Meters is HasLeast, Stepped {
 data Topic { words: List<Text>, page: Int }
 Topic is Ordered
 
-fn median_of<T: Ordered + Copy + Owned>(counts: Counts<T>) -> Span<T>? {
-  claim (result is not none) == (counts.total > 0)
-  counts.median()
-}
-
-fn rows_in<T: Ordered + Copy + Owned>(counts: Counts<T>, bands: [Span<T>]) -> Int {
-  claim if succeeds { result == bands.size }
-  counts.table_in(bands).size
-}
-
-fn use_ordered<T: Ordered + Copy + Owned>(low: T, high: T) {
-  counts = Counts.of([Bin(Span.until(low, high), 7), Bin(Span.at_least(high), 1)])
-  rest = counts.plus(counts).minus(counts) catch _ { panic("a sum has each of its sources") }
-  _ = (rest.rank_of(low), rest.value_at(0), median_of(rest))
-  _ = rows_in(rest, [Span.at_least(low)]) catch _ { panic("the band has both bins") }
-}
-
 fn use_stepped<T: Stepped>(low: T, high: T) {
   use_ordered(low, high)
   counts = Counts.of([Bin(Span.through(low, high), 7), Bin(Span.above(high), 1)])
@@ -66,19 +45,21 @@ fn use_stepped<T: Stepped>(low: T, high: T) {
 }
 END
 
-prove_with() {
-  echo "Proving with $1"
-  { cat generic.txt; echo "fn main() { $1 }"; } > src/main.stet
-  stet prove > report.txt 2>&1 || { cat report.txt; exit 1; }
-  grep '^Proved' report.txt || { echo "It had no claims to prove."; exit 1; }
+# Takes the body of `main`. It's proved first, since `stet prove` gives up sooner than a release.
+release_with() {
+  echo "Releasing with $1"
+  { cat generic.txt; firm_calls; echo "fn main() { $1 }"; } > src/main.stet
+  expect_proved
+  expect_released
 }
 
-prove_with 'use_stepped<Age>(1, 2); use_stepped<Mills>(1, 2); use_stepped(1s, 2s)'
-prove_with 'use_stepped<F64>(1.0, 2.0); use_stepped<F32>(1.0, 2.0)'
-prove_with 'use_stepped<Meters>(1.0, 2.0)'
+release_with 'use_stepped<Age>(1, 2); use_stepped<Mills>(1, 2); use_stepped(1s, 2s)'
+release_with 'use_stepped<F64>(1.0, 2.0); use_stepped<F32>(1.0, 2.0)'
+release_with 'use_stepped<Meters>(1.0, 2.0)'
 
 # This leaves `use_stepped` unused, so it's proved from the trait's claims alone.
-prove_with 'use_ordered<Text>("a", "b")'
-prove_with 'use_ordered((1, 0.0), (2, 0.0))'
-prove_with 'use_ordered<List<List<Int>>>([[1]], [[5]])'
-prove_with 'use_ordered(Topic { words: ["a"], page: 1 }, Topic { words: ["m"], page: 1 })'
+release_with 'use_ordered<Text>("a", "b")'
+release_with 'use_ordered((1, 0.0), (2, 0.0))'
+release_with 'use_ordered<List<Text>>(["a"], ["m"])'
+release_with 'use_ordered<List<List<Int>>>([[1]], [[5]])'
+release_with 'use_ordered(Topic { words: ["a"], page: 1 }, Topic { words: ["m"], page: 1 })'
