@@ -1,5 +1,6 @@
 // Single figures, which suppose that each bin's items are spread evenly across it. An open-ended
-// bin has no width to spread them over, so there's no estimate that falls in one or cuts it.
+// bin has no width to spread them over. So there's no estimate for a range that cuts one, nor of a
+// value that falls in one, unless that value is known.
 
 part of bins
 

@@ -59,7 +59,7 @@ pub fn Assumed.estimate_table_in(self, bands: [Span<T>]) -> List<Int>?
   @limited_counts().estimated_rows(bands)
 }
 
-// The counts as they'd be if the sources had written the limits for their open ends.
+// The counts as they'd be if the sources had written the limits for their open or infinite ends.
 internal fn Assumed.limited_counts(self) -> Counts<T> fails OutsideLimits<T> {
   claim never panics
   claim succeeds == @leaves_values()

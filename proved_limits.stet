@@ -2,7 +2,7 @@
 
 part of proved
 
-pub proof fn only_open_ends_move<T: Stepped>(bin: Span<T>, limits: Span<T>) {
+pub proof fn only_open_or_infinite_ends_move<T: Stepped>(bin: Span<T>, limits: Span<T>) {
   require not bin.is_empty()
 
   // An infinite end counts as open, if the limits stop short of it.
@@ -20,7 +20,7 @@ pub proof fn only_open_ends_move<T: Stepped>(bin: Span<T>, limits: Span<T>) {
   }
 }
 
-// Which edges those are.
+// Which edges count as infinite.
 pub proof fn only_floats_have_infinite_ends(
   float: F64,
   number: Int,

@@ -84,7 +84,7 @@ fn use_stepped<T: Stepped>(given: Given<T>) {
       estimated_rows_are_possible(counts, bands, rows)
     }
 
-    if not range.is_empty() { only_open_ends_move(range, range) }
+    if not range.is_empty() { only_open_or_infinite_ends_move(range, range) }
     if counts.assuming(range).leaves_values() {
       assumed_counts_are_within_bounds(counts, range, range)
       assumed_ranks_are_within_bounds(counts, range, value)

@@ -1,5 +1,6 @@
-// Which of a table's bands each bin has values in. A table only visits those, so its time doesn't
-// go with the bins times the bands.
+// Which of a table's bands each bin has values in. A firm table needs only the first and the last,
+// so its time goes with the bins plus the bands. An estimated one visits each of them, so its time
+// goes with the bins times the bands if most bins meet most bands.
 
 part of bins
 

@@ -1,5 +1,5 @@
-// A table's time goes with the bins plus the bands. If it went with their product, these tests
-// would take minutes, and run out of time.
+// Where most bins meet few bands, a table's time goes with the bins plus the bands. If it went with
+// their product, these tests would take minutes, and run out of time.
 
 import bins { Bin, Counts, HasLeast, Span, Stepped }
 
