@@ -164,6 +164,14 @@ spec fn items_passing<T: HasLeast>(bins: [Bin<T>], passes: fn(Span<T>) -> Bool) 
   bins.sum(bin => if passes(bin.span) { bin.count } else { 0 })
 }
 
+// Bins whose limited spans are equal get merged, so a test mustn't tell them apart, as it could by
+// their wording.
+spec fn treats_equal_spans_alike<T: HasLeast>(passes: fn(Span<T>) -> Bool) -> Bool {
+  every a: Span<T> {
+    every b: Span<T> { a != b or passes(a) == passes(b) }
+  }
+}
+
 // For a test that a bin still passes once it's limited.
 proof fn narrower_bins_pass<T: Stepped>(
   counts: Counts<T>,
@@ -171,10 +179,7 @@ proof fn narrower_bins_pass<T: Stepped>(
   passes: fn(Span<T>) -> Bool,
 ) {
   require counts.assuming(limits).leaves_values()
-  require every a: Span<T> {
-    every b: Span<T> { a != b or passes(a) == passes(b) }
-  }
-
+  require treats_equal_spans_alike(passes)
   require every bin in counts.bins {
     if passes(bin.span) and bin.span.limited_by(limits) is some(span) { passes(span) }
   }
@@ -192,10 +197,7 @@ proof fn wider_bins_pass<T: Stepped>(
   passes: fn(Span<T>) -> Bool,
 ) {
   require counts.assuming(limits).leaves_values()
-  require every a: Span<T> {
-    every b: Span<T> { a != b or passes(a) == passes(b) }
-  }
-
+  require treats_equal_spans_alike(passes)
   require every bin in counts.bins {
     if bin.span.limited_by(limits) is some(span) and passes(span) { passes(bin.span) }
   }
@@ -208,10 +210,7 @@ proof fn wider_bins_pass<T: Stepped>(
 
 proof fn limited_sums<T: Stepped>(counts: Counts<T>, limits: Span<T>, passes: fn(Span<T>) -> Bool) {
   require counts.assuming(limits).leaves_values()
-  require every a: Span<T> {
-    every b: Span<T> { a != b or passes(a) == passes(b) }
-  }
-
+  require treats_equal_spans_alike(passes)
   claim items_passing(counts.assuming(limits).limited_counts().bins, passes)
     == counts.bins.sum(bin => if passes(bin.span.limited_by(limits) else bin.span) {
       bin.count
@@ -230,10 +229,7 @@ proof fn limited_sums<T: Stepped>(counts: Counts<T>, limits: Span<T>, passes: fn
 
 proof fn same_statements_pass<T: HasLeast>(a: [Bin<T>], b: [Bin<T>], passes: fn(Span<T>) -> Bool) {
   require every span: Span<T> { stated(a, span) == stated(b, span) }
-  require every x: Span<T> {
-    every y: Span<T> { x != y or passes(x) == passes(y) }
-  }
-
+  require treats_equal_spans_alike(passes)
   decreases a.size + b.size
   claim items_passing(a, passes) == items_passing(b, passes)
 
