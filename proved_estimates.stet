@@ -150,8 +150,16 @@ spec fn filled_from<T: HasLeast>(bin: Bin<T>, bands: [Span<T>], hand: [Int]) -> 
   prove every at, band in bands {
     values.count(value => band.has(value.number)) == hand.count_of(at)
   } by {
-    prove every index, value in values { band.has(value.number) == (hand[index] == at) }
+    prove every index, value in values { band.has(value.number) == (hand[index] == at) } by {
+      // Without this, the search for Dates is too long.
+      only_one_band_has(bands, hand[index], at, value.number)
+    }
   }
 
   FilledBin { bin, values }
+}
+
+proof fn only_one_band_has<T: HasLeast>(bands: [Span<T>], row: Int, at: Int, value: T) {
+  require are_apart(bands), 0 <= row < bands.size, 0 <= at < bands.size, bands[row].has(value)
+  claim bands[at].has(value) == (row == at)
 }
