@@ -36,11 +36,11 @@ fn Counts.check_bands(self, bands: [Span<T>]) fails BandError<T> {
     if index > 0 and bands[index - 1].end != band.start { fail :misplaced_band(index) }
   }
 
-  // Importers with nested lists for edges need this step.
+  // Adjoining bands are in order, so together they make one span.
   proof bands_are_apart(bands)
   covered = bands[0].to_end_of(bands[bands.size - 1])
   for bin in @bins {
-    // They need this one too.
+    // That span has the bin just when the run of all the bands does.
     proof run_acts_as_range(bin.span, bands[0], bands[bands.size - 1], covered)
     if not bin.span.is_within(covered) { fail :bin_not_covered(bin.span) }
   }

@@ -1,4 +1,6 @@
 // Lemmas for sorting and merging bins, in bins.stet.
+//
+// Pruning can remove steps that only importers need. AGENTS.md says what to run afterward.
 
 part of bins
 

@@ -1,4 +1,6 @@
 // Lemmas for the values at a rank, in questions.stet.
+//
+// Pruning can remove steps that only importers need. AGENTS.md says what to run afterward.
 
 part of bins
 

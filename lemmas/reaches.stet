@@ -1,4 +1,6 @@
 // Lemmas for reaches.stet, and for the tables that are made from reaches.
+//
+// Pruning can remove steps that only importers need. AGENTS.md says what to run afterward.
 
 part of bins
 
@@ -26,24 +28,40 @@ proof fn neighbors_settle_reach<T: Ordered + Copy + Owned>(
     and bands[first].ends_after(span.start)
     and span.ends_after(bands[last].start)
 
-  // Importers with nested lists for edges need this step, and the lemmas in it.
+  // Each other band is compared with the nearest one that the search looked at.
   prove every at, band in bands {
     (first <= at) == band.ends_after(span.start) and (at <= last) == span.ends_after(band.start)
   } by {
     if at < first {
+      // This band has ended by the start of the first.
       pair_is_apart(bands, at, first)
+
+      // So it has ended by the bin's.
       spans.lower_values_are_before_the_end(band, bands[first].start, span.start)
     } else if at > first {
-      if at > first + 1 { pair_is_apart(bands, first + 1, at) }
+      if at > first + 1 {
+        // This band starts no sooner than the one after the first.
+        pair_is_apart(bands, first + 1, at)
+      }
+
+      // So it starts after the bin does.
       spans.order_is_transitive(span.start, bands[first + 1].start, band.start)
+
+      // It ends after that too.
       spans.lower_values_are_before_the_end(band, span.start, band.start)
     }
 
     if at < last {
+      // This band starts before the last.
       pair_is_apart(bands, at, last)
+
+      // So the bin hasn't ended by then.
       spans.lower_values_are_before_the_end(span, band.start, bands[last].start)
     } else if at > last + 1 {
+      // This band starts later than the one after the last.
       pair_is_apart(bands, last + 1, at)
+
+      // So the bin has ended by then.
       spans.lower_values_are_before_the_end(span, bands[last + 1].start, band.start)
     }
   }
@@ -72,10 +90,10 @@ proof fn reach_decides_run<T: Ordered + Copy + Owned>(
   claim overlaps_run(bin.span, bands[first], bands[last])
     == (reach.first <= last and first <= reach.last)
 
-  // Importers with nested lists for edges need this step.
+  // The indexes say whether the bin starts no sooner than the run does.
   prove (first <= reach.first) == (bands[first].start <= bin.span.start)
 
-  // They need this one too.
+  // They also say whether it ends no later.
   prove (reach.last <= last) == not (bands[last].end is some(end) and bin.span.ends_after(end))
 }
 

@@ -1,5 +1,7 @@
 // Lemmas about the order of spans and their edges. With nested lists for edges, an importer's
 // prover only finds such facts in lemmas as small as these.
+//
+// Pruning can remove steps that only importers need. AGENTS.md says what to run afterward.
 
 part of span
 
