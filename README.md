@@ -1,13 +1,25 @@
 # bins
 
-Grouped counts that can be added even when their bins' edges differ. A sum keeps each source's bins as they were given. A question about a range, a rank, the median or a whole table gets the tightest bounds that hold wherever the items lie within their bins.
+This package adds up counts that were grouped in different ways. One survey may group ages by decade, and another as 18 through 24, so that nobody knows just how many of all those people are in their twenties. A sum keeps each source's bins as they were given. When you ask about a range, a rank, the median or a whole table, you get the tightest bounds that hold wherever the items lie within their bins. Those are called firm answers. You can also ask for an estimate, which is a single figure within them.
 
-Add the package with `stet add DIR local/bins`, where DIR is this folder.
+The firm answers are proved right for the common types of edge. Estimates are proved to stay within them, but just where they fall is only tested. [What's proved](#whats-proved-and-whats-only-tested) has each promise.
+
+## A first program
+
+Make a project and add the package to it, where DIR is the full path of this folder:
+
+```sh
+stet new ages tool empty
+cd ages
+stet add DIR local/bins
+```
+
+Put this in src/main.stet:
 
 ```stet
 import local/bins { Bin, Counts, Span }
 
-test "two surveys of ages" {
+fn main() {
   by_decade = Counts.of([
     Bin(Span.below(20), 10),
     Bin(Span.until(20, 30), 40),
@@ -22,31 +34,46 @@ test "two surveys of ages" {
   ])
 
   everyone = by_decade.plus(by_life_stage)
-  expect everyone.total == 150
-  expect everyone.count_in(Span.at_least(40)).exact() == 26
+  Console.print("People: {everyone.total}")
+  Console.print("Without the second survey: {everyone.minus(by_life_stage).total}")
+  Console.print("40 and over: {everyone.count_in(Span.at_least(40))}")
+  if everyone.median() is some(median) { Console.print("Median age: {median}") }
 
-  twenties = everyone.count_in(Span.through(20, 29))
-  expect twenties.least == 40 and twenties.most == 84
-  expect everyone.estimate_count_in(Span.through(20, 29)) == 60.0
-
-  expect everyone.median() == Span.through(25, 39)
-  expect everyone.minus(by_life_stage) == by_decade
+  twenties = Span.through(20, 29)
+  Console.print("{twenties}: {everyone.count_in(twenties)}")
+  if everyone.estimate_count_in(twenties) is some(estimate) {
+    Console.print("{twenties}, estimated: {estimate}")
+  }
 
   bands = [Span.below(18), Span.through(18, 34), Span.through(35, 64), Span.at_least(65)]
-  expect everyone.table_in(bands).map(row => "{row.band} | {row.count} | {row.running_total}") == [
-    "under 18 | 0 to 10 | 0 to 10",
-    "18 through 34 | 54 to 124 | 64 to 124",
-    "35 through 64 | 0 to 86 | 124 to 150",
-    "65 and over | 0 to 26 | exactly 150",
-  ]
+  for row in everyone.table_in(bands) {
+    Console.print("{row.band}: {row.count}, and {row.running_total} so far")
+  }
 
   // These bands cut the open-ended bins, so an estimate needs a guess at how far those go.
-  expect everyone.estimate_table_in(bands) is none
-  expect everyone.assuming(Span.until(0, 90)).estimate_table_in(bands) == [9, 90, 38, 13]
+  if everyone.assuming(Span.until(0, 90)).estimate_table_in(bands) is some(rows) {
+    Console.print("Those bands, estimated: {rows}")
+  }
 }
 ```
 
-[demo/main.stet](demo/main.stet) is a whole program to start from.
+Then `stet run` prints:
+
+```text
+People: 150
+Without the second survey: 100
+40 and over: exactly 26
+Median age: 25 through 39
+20 through 29: 40 to 84
+20 through 29, estimated: 60
+under 18: 0 to 10, and 0 to 10 so far
+18 through 34: 54 to 124, and 64 to 124 so far
+35 through 64: 0 to 86, and 124 to 150 so far
+65 and over: 0 to 26, and exactly 150 so far
+Those bands, estimated: [9, 90, 38, 13]
+```
+
+[demo/main.stet](demo/main.stet) is a longer program, which also has bins of floats.
 
 ## Spans
 
@@ -134,7 +161,7 @@ Both fail with a `BandError`, for the first of these that applies:
 2. `empty_band(index)` or `misplaced_band(index)`, for the first band that's empty, or doesn't begin where the one before ends.
 3. `bin_not_covered(span)`, for the first bin with a value that's in no band, since its items could drop out of the table.
 
-A firm table's time goes with about the bins plus the bands, however they overlap. So does an estimated one's, plus some 40 nanoseconds each time that a band's edge cuts a bin. These times were measured with Int edges, in a program from `stet build`. Limits add up to about 0.15 s.
+A firm table's time goes with about the bins plus the bands, however they overlap. So does an estimated one's, plus some 40 nanoseconds each time that a band's edge cuts a bin. These times were measured with Int edges, in a program from `stet build`. With assumed limits, an estimated table took at most about 0.15 s longer than is shown.
 
 | Bins | Bands | How they lie | Firm | Estimated |
 |-|-|-|-|-|
@@ -152,47 +179,83 @@ A firm table's time goes with about the bins plus the bands, however they overla
 - A float's infinite end is one of those. Any other edge that a source gave stands, even beyond the limits. Where the limits are themselves open, that end of a bin stays open.
 - If that leaves a bin with no value, every estimate fails with `OutsideLimits`, whose `span` is the first such bin. A table checks its bands before that, against the bins as their sources gave them.
 
-## What's proved
+## Which edges can be released
 
-These are proved for bins of Int, u8, F64, `Decimal(2)`, Date and Text, wherever the type has the call. Other types, including your own, run the same code, but their answers are only tested.
+If your program has a claim or a `Stepped` type of its own, `stet release` proves some of the package's claims again for your edges. Such programs are checked to release with these kinds of edge:
 
-- Each way of writing a span has just the values in the table above, and it's refused only for reversed edges or a NaN.
-- A span's `low()`, `last()` and `high()` describe the values that it has. An included edge reads back as it was given, as does the high edge of `until` or `below`, and an open end reads as none.
-- The edges that a span prints describe exactly the values that it has. A new span keeps the edges that you wrote, and the answer of `value_at` or `median` takes each from one of the bins. Putting them into words is only tested.
-- Two spans of a `Stepped` type are equal just when their `low()`, `last()` and `high()` are, whatever their wording.
+- Int, u8, F64, F32, `Decimal(2)`, `Decimal(3)`, Date, Duration and Text.
+- A `Stepped` type of your own that's a range of Ints or of F64s.
+- The tuple `(Int, F64)`, and a record that holds a list of text and an Int.
+- `List<Text>`, `List<F64>`, `List<F32>` and `List<List<Int>>`.
+
+Other kinds compile and run, but may not be released, since the prover may not find those proofs for them. `List<List<F64>>` is one that isn't.
+
+A program that says `must not panic` is checked to release with Int, u8, F64, `Decimal(2)`, Date and Text, and may be refused with other edges. It can make spans in all seven ways, and use [the calls that never panic](#panics), but it's refused for the estimates.
+
+## What's proved, and what's only tested
+
+Each bullet below is proved for bins of Int, u8, F64, `Decimal(2)`, Date and Text, wherever the type has the call. Other types, including your own, run the same code, but their answers are only tested. The paragraph after each list says what isn't proved.
+
+### Adding and subtracting
+
 - A sum's total, and its count for each pair of edges, are exactly its sources' added up. Swapping or regrouping the sources gives an equal sum. It's refused only if the total doesn't fit.
 - Subtracting takes exactly the subgroup's counts from the bins with the same edges. It's refused exactly when those don't hold enough.
+
+The order in which bins are listed is only tested. So are the details in any call's failure, such as which band or bin it names.
+
+### Counts, ranks and medians
+
 - Wherever the items lie in their bins, the true count, rank, value at a rank and median are within the answer.
 - Some placement of the items reaches each bound of a count or a rank, and each value in the span from `value_at` or `median`.
-- A value or a median is open below just when bins that are open below hold enough items to include that rank. The same goes for above, counting from the top.
 - A count is exact if, and only if, no occupied bin has values both inside and outside the range. An exact count or rank is the true one.
+- A value or a median is open below just when bins that are open below hold enough items to include that rank. The same goes for above, counting from the top.
+
+The firm answers for i8, u64, F32 and a user's type are only tested, against a model of all placements with bins at each type's least and greatest values. That test also runs for Int, u8, F64, `Decimal(2)` and Date.
+
+### Estimates
+
 - If there's an estimated value or median, it's within the firm span. Without limits, there is one whenever that span has both edges and just one value.
+- An estimated count or rank is checked against its firm bounds on every call, and moved inside them if it's outside. It's proved that none outside them is returned, and that below 2^53 items the check never turns a number into none.
+
+Where an estimate falls within its bounds is only tested, as is when else there is none. Those for Ints are compared with a model that has no rounding. Tests also show that no estimate spreads items over a bin that reaches an infinity, and that its estimates are those of a bin that's written as open.
+
+### Both kinds of table
+
 - Both tables are refused exactly when there are no bands, a band is empty or out of place, or a bin has a value in no band.
 - Wherever the items lie, each is in just one band, and each row's true count and running total are within its bounds. Some placement reaches each of those bounds.
 - An estimated table's rows add up to exactly the total, and some one placement of the items in their sources' bins gives all of them at once. That holds with limits or without.
-- Without limits, an estimated table is none exactly when a band's edge cuts a bin that has no width. Which bins have none, such as the open-ended ones, is only tested.
+- Without limits, an estimated table is none exactly when a band's edge cuts a bin that has no width.
+
+Which bins have no width, such as the open-ended ones, is only tested. So is which of the possible tables is estimated, that it agrees with `estimate_value_at`, and that joining two bands adds their rows. Tests also show that a table is quick with many bins and many bands, if most bins meet few of them.
+
+### Estimates with limits
+
 - Limits move only a bin's open ends, and a float's infinite ones, to their own edges. An estimate refuses them exactly when a bin is left with no value.
-- With limits, an estimate is still within the firm answer that the sources' own bins give. For a count or a rank, that rests on a check at run time, described below.
-- `of`, `plus`, `minus`, `count_in`, `rank_of`, `value_at`, `median` and `table_in` never panic, and a program that says `must not panic` can be released with them. For any other call, the rules above hold if it returns.
+- With limits, an estimate is still within the firm answer that the sources' own bins give. For a count or a rank, that rests on the check on every call that's described above.
 
-For every type that comes with the traits, `least` is proved to be its least value, and a `Stepped` one's positions to be in order, with no gaps. Of the Decimals, that's only proved here for `Decimal(2)`. For a type of your own, your project's `stet prove` checks those same two things.
+It's only tested that an estimate with limits is the one that the sources would have given by writing those edges, and that a value which is known is still its own estimate.
 
-## What's checked at run time
+### Spans and their text
 
-- An estimated count or rank is checked against its firm bounds on every call, and moved inside them if it's outside. It's proved that none outside them is returned, and that below 2^53 items the check never turns a number into none.
-- Making or reading a span, and estimating, aren't proved here never to panic. They keep any checks, as for overflow, that the compiler can't rule out. A program that says `must not panic` can still make spans in all seven ways, but is refused for the estimates.
+- Each way of writing a span has just the values in the table above, and it's refused only for reversed edges or a NaN.
+- A span's `low()`, `last()` and `high()` describe the values that it has. An included edge reads back as it was given, as does the high edge of `until` or `below`, and an open end reads as none.
+- The edges that a span prints describe exactly the values that it has. A new span keeps the edges that you wrote, and the answer of `value_at` or `median` takes each from one of the bins.
+- Two spans of a `Stepped` type are equal just when their `low()`, `last()` and `high()` are, whatever their wording.
 
-## What's only tested
+The words of a span's text are only tested, as is all other printing. So is that sums, subtraction and tables keep a source's wording, and which wording is shown where sources differ.
 
-- The firm answers for other types. Those for i8, u64, F32 and a user's type are compared with a model of all placements, as are those for Int, u8, F64, `Decimal(2)` and Date, with bins at each type's least and greatest values.
-- That a value which is known is still its own estimate under limits.
-- Where an estimate falls within its bounds, and when else there is none. Those for Ints are compared with a model that has no rounding.
-- Which of the possible tables is estimated, that it agrees with `estimate_value_at`, and that joining two bands adds their rows.
-- That an estimate with limits is the one that the sources would have given by writing those edges.
-- That no estimate spreads items over a bin that reaches an infinity, and that its estimates are those of a bin that's written as open.
-- That a table is quick with many bins and many bands.
-- The widths of the types that come with the traits. Nothing checks a `width_through` of your own.
-- The words of a span's text, that sums, subtraction and tables keep a source's wording, and which wording is shown where sources differ.
-- Other printing, the order in which bins are listed, and the details in a failure, such as which band or bin it names.
-- That an importer's `stet prove` refuses an unsound type, and passes for the firm calls with edges of floats and of lists of text. Other kinds of edge, and the estimates, take minutes, so run `slow/importer.sh` for those by hand, from this folder.
-- That a program which says `must not panic` is released with Int edges. `slow/never_panics.sh` does that for the other five types above.
+### Types of edge
+
+- For every type that comes with the traits, and not just those six, `least` is its least value, and a `Stepped` one's positions are in order, with no gaps. Of the Decimals, that's only proved here for `Decimal(2)`.
+
+For a type of your own, your project's `stet prove` checks those same two things, and tests here show that it refuses an unsound one. The widths of the types that come with the traits are only tested, and nothing checks a `width_through` of your own.
+
+### Panics
+
+- `of`, `plus`, `minus`, `count_in`, `rank_of`, `value_at`, `median` and `table_in` never panic.
+
+For any other call, the promises above hold if it returns. Making or reading a span, and estimating, aren't proved here never to panic. They keep any checks, as for overflow, that the compiler can't rule out.
+
+## Changing the package
+
+From this folder, `stet prove --thorough` checks the proofs, and `stet test --thorough --scripts` runs the tests. Releasing a program with each kind of edge takes minutes, so run `slow/kinds_of_edge.sh` and `slow/never_panics.sh` by hand. [AGENTS.md](AGENTS.md) says where things are, and what to know before you prune a proof.
