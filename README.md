@@ -131,7 +131,7 @@ Your project's `stet prove` and `stet release` check the other three lines. They
 
 For a `Stepped` type, `estimate_count_in` and `estimate_rank_of` give an F64, and `estimate_value_at` and `estimate_median` give a value of the type. They suppose that each bin's items are spread evenly across it, so they return none if the range cuts an open-ended bin, or if the value falls in one, unless you [assume limits](#assumed-limits). But a firm value or median that has both edges and just one value is always its own estimate. Past 2^53 items, a count also has no estimate if no F64 lies within its bounds.
 
-For estimates alone, a bin of floats is open below if it reaches -Infinity, and open above if it reaches Infinity. That's so whether the infinity is included or not, and so also if the bin has the least or greatest finite float. It goes for a type of your own too, if it has F64's or F32's `position` and `width_through`.
+For estimates alone, a bin of floats is open below if it reaches -Infinity, and open above if it reaches Infinity. That's so whether the infinity is included or not, and so also if the bin has the least or greatest finite float. It goes for a type of your own too, but only if that has F64's or F32's `position` and `width_through`.
 
 Each item is estimated at the middle of its share of the room, and the median of an even total is halfway between the two middle items. That's the textbook formula for grouped data, except in two cases:
 
