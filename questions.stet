@@ -79,6 +79,9 @@ fn Counts.values_between_ranks(self, first: Int, last: Int) -> Span<T> {
 
   lowest = @span_by_start(first)
   highest = @span_by_end(last)
+
+  // The two make a span, since the first rank is no greater than the last.
+  prove highest.ends_after(lowest.start)
   lowest.to_end_of(highest)
 }
 
@@ -91,7 +94,7 @@ fn Counts.span_by_start(self, rank: Int) -> Span<T> {
 
   claim must_be_below(@bins, result.start) <= rank
   claim (result.low() is none) == (rank < items_open_below(@bins))
-  claim any bin in @bins { identical(bin.span, result) }
+  claim not result.is_empty() and any bin in @bins { identical(bin.span, result) }
 
   at = find_item(@bins, rank)
 
@@ -108,7 +111,7 @@ fn Counts.span_by_end(self, rank: Int) -> Span<T> {
   }
 
   claim result.is_open_above() == (items_closed_above(@bins) <= rank)
-  claim any bin in @bins { identical(bin.span, result) }
+  claim not result.is_empty() and any bin in @bins { identical(bin.span, result) }
 
   by_end = sorted_by_end(@bins)
   at = find_item(by_end, rank)

@@ -130,7 +130,13 @@ fn Span.without_start<T: Stepped>(self) -> Span<T> {
 internal fn Span.to_end_of(self, other: Span<T>) -> Span<T> {
   require other.ends_after(@start)
   proved require @has_values(), other.has_values()
+  claim result.high_edge() == other.high_edge()
 
+  // This span's low edge can't hide a high one.
+  proof wording_is_plain(self)
+
+  // Nor did the other's.
+  proof wording_is_plain(other)
   Span { start: @start, end: other.end, low_edge: @low_edge, ceiling: other.ceiling }
 }
 

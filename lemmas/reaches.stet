@@ -90,6 +90,16 @@ proof fn reach_decides_run<T: Ordered + Copy + Owned>(
   claim overlaps_run(bin.span, bands[first], bands[last])
     == (reach.first <= last and first <= reach.last)
 
+  if first > 0 {
+    // The run starts where the band before it ends.
+    spans.shared_edge_compares_alike(bands[first - 1], bands[first], bin.span)
+  }
+
+  if last + 1 < bands.size {
+    // It ends where the band after it starts.
+    spans.shared_edge_compares_alike(bands[last], bands[last + 1], bin.span)
+  }
+
   // The indexes say whether the bin starts no sooner than the run does.
   prove (first <= reach.first) == (bands[first].start <= bin.span.start)
 

@@ -37,6 +37,18 @@ internal proof fn adjoining_spans_are_apart<T: Ordered + Copy + Owned>(a: Span<T
   }
 }
 
+// Where `a` ends just as `b` starts, another span compares alike with either edge.
+internal proof fn shared_edge_compares_alike<T: Ordered + Copy + Owned>(
+  a: Span<T>,
+  b: Span<T>,
+  span: Span<T>,
+) {
+  claim if a.end is some(end) and end == b.start {
+    a.ends_after(span.start) != (b.start <= span.start)
+      and span.ends_after(end) == span.ends_after(b.start)
+  }
+}
+
 internal proof fn sorted_spans_start_in_order<T: Ordered + Copy + Owned>(
   a: Span<T>,
   b: Span<T>,
@@ -51,6 +63,26 @@ internal proof fn sorted_spans_end_in_order<T: Ordered + Copy + Owned>(
   value: T,
 ) {
   claim if not b.ends_before_end_of(a) and a.ends_after(value) { b.ends_after(value) }
+}
+
+// Only an empty span is "over" its own start, and no written edge is a NaN.
+proof fn wording_is_plain<T: Ordered + Copy + Owned>(span: Span<T>) {
+  require span.has_values()
+  claim not (span.low_edge is :over(low) and low == span.start)
+  claim if span.ceiling is some(last) { last == last }
+
+  if span.low_edge is :over(low) {
+    // The span starts just past that edge.
+    next_value_differs(span.start, low)
+  }
+}
+
+proof fn next_value_differs<T: Ordered + Copy + Owned>(next: T, value: T) {
+  require next == next, is_just_past(next, value)
+  claim value < next and value != next by {
+    // Its rule holds for `next` itself.
+    unfold is_just_past(next, value)
+  }
 }
 
 proof fn some_value_is_just_below<T: Stepped>(start: T, end: T) {
