@@ -46,7 +46,10 @@ proof fn start_bounds_the_rank<T: Ordered + Copy + Owned>(counts: Counts<T>, at:
   claim (bins[at].span.low() is none) == (rank < items_open_below(bins))
 
   // Only earlier bins can have ended by this one's start.
-  prove every bin in bins[at..] { bin.span.ends_after(bins[at].span.start) }
+  prove every bin in bins[at..] { bin.span.ends_after(bins[at].span.start) } by {
+    // A later bin starts no sooner, and ends after its own start.
+    spans.later_span_ends_after_start(bins[at].span, bin.span)
+  }
 
   // The bins that are open below come first.
   counted_from_the_front(bins, at, rank, span => span.low() is none)

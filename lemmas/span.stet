@@ -65,6 +65,16 @@ internal proof fn sorted_spans_end_in_order<T: Ordered + Copy + Owned>(
   claim if not b.ends_before_end_of(a) and a.ends_after(value) { b.ends_after(value) }
 }
 
+internal proof fn later_span_ends_after_start<T: Ordered + Copy + Owned>(a: Span<T>, b: Span<T>) {
+  claim if a.sorts_before(b) and not b.is_empty() { b.ends_after(a.start) }
+
+  // The later span starts no sooner.
+  sorted_spans_start_in_order(a, b, b.start)
+
+  // It ends after its own start, and so after any value below that.
+  lower_values_are_before_the_end(b, a.start, b.start)
+}
+
 // Only an empty span is "over" its own start, and no written edge is a NaN.
 proof fn wording_is_plain<T: Ordered + Copy + Owned>(span: Span<T>) {
   require span.has_values()
