@@ -82,7 +82,7 @@ fn Counts.values_between_ranks(self, first: Int, last: Int) -> Span<T> {
 
   // The two make a span, since the first rank is no greater than the last.
   prove highest.ends_after(lowest.start)
-  lowest.to_end_of(highest)
+  lowest.worded_to_end_of(highest)
 }
 
 // The span of the item at this rank, when every item is as low as its bin allows.

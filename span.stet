@@ -126,18 +126,16 @@ fn Span.without_start<T: Stepped>(self) -> Span<T> {
   Span { ..self, start, low_edge: :over(@start) }
 }
 
-// From this span's low edge to the other's high edge, each worded as it was there.
+// From this span's low edge to the other's high edge, whatever their wording.
 internal fn Span.to_end_of(self, other: Span<T>) -> Span<T> {
   require other.ends_after(@start)
-  proved require @has_values(), other.has_values()
-  claim result.high_edge() == other.high_edge()
 
-  // This span's low edge can't hide a high one.
-  proof wording_is_plain(self)
-
-  // Nor did the other's.
-  proof wording_is_plain(other)
-  Span { start: @start, end: other.end, low_edge: @low_edge, ceiling: other.ceiling }
+  Span {
+    start: @start,
+    end: other.end,
+    low_edge: if @is_open_below() { :open } else { :at_start },
+    ceiling: if other.end is none { other.ceiling } else { none },
+  }
 }
 
 fn next_value<T: Stepped>(value: T) -> T? {

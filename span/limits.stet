@@ -10,14 +10,5 @@ internal fn Span.limited_by<T: Stepped>(self, limits: Span<T>) -> Span<T>? {
     or (is_lower(limits.end, @end) and @last() is some(last) and reaches_infinity(last))
   lower = if moves_low { limits } else { self }
   upper = if moves_high { limits } else { self }
-  if not upper.ends_after(lower.start) { return none }
-
-  // The result is never printed, so it takes the edges without their wording. That of empty limits
-  // could be untrue of it, since u8's "over 255" starts at 255.
-  Span {
-    start: lower.start,
-    end: upper.end,
-    low_edge: if lower.is_open_below() { :open } else { :at_start },
-    ceiling: if upper.end is none { upper.ceiling } else { none },
-  }
+  if upper.ends_after(lower.start) { lower.to_end_of(upper) } else { none }
 }

@@ -16,6 +16,22 @@ internal fn Span.high_edge(self) -> HighEdge<T> {
   if @end is some(high) { :under(high) } else { :open }
 }
 
+// The same span as `to_end_of`, with each edge worded as it was there. An empty span's wording
+// could be untrue of the result, since u8's "over 255" starts at 255.
+internal fn Span.worded_to_end_of(self, other: Span<T>) -> Span<T> {
+  // As a `proved require`, this would refuse an importer that forbids panics and has lists or
+  // records of floats for edges, even if it used `has_values`.
+  require other.ends_after(@start), not @is_empty(), not other.is_empty()
+  claim result.high_edge() == other.high_edge()
+
+  // This span's low edge can't hide a high one.
+  proof wording_is_plain(self)
+
+  // Nor did the other's.
+  proof wording_is_plain(other)
+  Span { start: @start, end: other.end, low_edge: @low_edge, ceiling: other.ceiling }
+}
+
 // Chooses between two wordings of one span, so that the order of a sum doesn't change its text. It
 // takes both edges from the same one, so the result can be found in some source.
 internal fn Span.in_first_wording(self, other: Span<T>) -> Span<T> {

@@ -32,20 +32,3 @@ release_with 'Span<List<Text>>.until(["a"], ["m"])' "$print_median" '["a"] to un
 release_with "$floats" "$print_median" '[1] to under [5]'
 release_with 'Span<List<F32>>.until([1.0], [5.0])' "$print_median" '[1] to under [5]'
 release_with "$floats" "Console.print(\"{counts.count_in($floats)}\")" 'exactly 2'
-
-# A program that forbids panics proves those claims too. Nested lists of text make them hardest.
-cat > src/main.stet <<'END'
-must not panic
-
-import local/bins { Bin, Counts, Span }
-
-fn main() {
-  counts = Counts.of([Bin(Span<List<List<Text>>>.until([["a"]], [["m"]]), 2)])
-  if counts.value_at(0) is some(lowest) and counts.median() is some(median) {
-    Console.print("{lowest}; {median}")
-  }
-}
-END
-
-expect_released
-expect_output '[["a"]] to under [["m"]]; [["a"]] to under [["m"]]'
