@@ -46,4 +46,7 @@ proof fn run_acts_as_range<T: Ordered + Copy + Owned>(
 ) {
   require not span.is_empty(), identical(range.start, first.start), identical(range.end, last.end)
   claim span.is_within(range) == is_within_run(span, first, last)
+
+  // If the span ends no later than the range, then the range hasn't ended by its start.
+  spans.starts_before_a_later_end(span, range)
 }

@@ -22,48 +22,90 @@ proof fn neighbors_settle_reach<T: Ordered + Copy + Owned>(
   claim every at, band in bands { (first <= at) == band.ends_after(span.start) }
   claim every at, band in bands { (at <= last) == span.ends_after(band.start) }
 
-  // The bin starts in the first band, and reaches the last.
-  prove bands[first].start <= span.start
-    and not span.is_empty()
-    and bands[first].ends_after(span.start)
-    and span.ends_after(bands[last].start)
+  // The bin starts before the first band ends.
+  starts_before_end_of_band(bin, bands, first)
+
+  // So it starts in the first band, and reaches the last.
+  prove bands[first].start <= span.start and span.ends_after(bands[last].start)
 
   // Each other band is compared with the nearest one that the search looked at.
   prove every at, band in bands {
     (first <= at) == band.ends_after(span.start) and (at <= last) == span.ends_after(band.start)
   } by {
-    if at < first {
-      // This band has ended by the start of the first.
-      pair_is_apart(bands, at, first)
+    // That settles which bands end after the bin starts.
+    bands_ending_after_start(span, bands, first, at)
 
-      // So it has ended by the bin's.
-      spans.lower_values_are_before_the_end(band, bands[first].start, span.start)
-    } else if at > first {
-      if at > first + 1 {
-        // This band starts no sooner than the one after the first.
-        pair_is_apart(bands, first + 1, at)
-      }
+    // It also settles which start before the bin ends.
+    bands_starting_before_end(span, bands, last, at)
+  }
+}
 
-      // So it starts after the bin does.
-      spans.order_is_transitive(span.start, bands[first + 1].start, band.start)
+proof fn starts_before_end_of_band<T: Ordered + Copy + Owned>(
+  bin: Bin<T>,
+  bands: [Span<T>],
+  at: Int,
+) {
+  require can_be_tabulated(bin, bands), 0 <= at < bands.size
+  require at + 1 == bands.size or not (bands[at + 1].start <= bin.span.start)
+  claim bands[at].ends_after(bin.span.start)
 
-      // It ends after that too.
-      spans.lower_values_are_before_the_end(band, span.start, band.start)
-    }
+  if at + 1 < bands.size {
+    // The band ends where the next one starts.
+    spans.shared_edge_compares_alike(bands[at], bands[at + 1], bin.span)
+  } else {
+    // There's no next band, so the bin ends no later than this one does.
+    spans.starts_before_a_later_end(bin.span, bands[at])
+  }
+}
 
-    if at < last {
-      // This band starts before the last.
-      pair_is_apart(bands, at, last)
+proof fn bands_ending_after_start<T: Ordered + Copy + Owned>(
+  span: Span<T>,
+  bands: [Span<T>],
+  first: Int,
+  at: Int,
+) {
+  require are_adjoining(bands), 0 <= first < bands.size, 0 <= at < bands.size
+  require bands[first].start <= span.start, bands[first].ends_after(span.start)
+  claim (first <= at) == bands[at].ends_after(span.start)
 
-      // So the bin hasn't ended by then.
-      spans.lower_values_are_before_the_end(span, band.start, bands[last].start)
-    } else if at > last + 1 {
-      // This band starts later than the one after the last.
-      pair_is_apart(bands, last + 1, at)
+  if at < first {
+    // This band has ended by the start of the first.
+    pair_is_apart(bands, at, first)
 
-      // So the bin has ended by then.
-      spans.lower_values_are_before_the_end(span, bands[last + 1].start, band.start)
-    }
+    // So it has ended by the span's.
+    spans.lower_values_are_before_the_end(bands[at], bands[first].start, span.start)
+  } else if at > first {
+    // The first band has ended by this one's start.
+    pair_is_apart(bands, first, at)
+
+    // So this one ends later still.
+    spans.later_span_ends_later(bands[first], bands[at], span)
+  }
+}
+
+proof fn bands_starting_before_end<T: Ordered + Copy + Owned>(
+  span: Span<T>,
+  bands: [Span<T>],
+  last: Int,
+  at: Int,
+) {
+  require are_adjoining(bands), 0 <= last < bands.size, 0 <= at < bands.size
+  require span.ends_after(bands[last].start)
+  require last + 1 == bands.size or not span.ends_after(bands[last + 1].start)
+  claim (at <= last) == span.ends_after(bands[at].start)
+
+  if at < last {
+    // This band starts before the last.
+    pair_is_apart(bands, at, last)
+
+    // So the span hasn't ended by then.
+    spans.lower_values_are_before_the_end(span, bands[at].start, bands[last].start)
+  } else if at > last + 1 {
+    // This band starts later than the one after the last.
+    pair_is_apart(bands, last + 1, at)
+
+    // So the span has ended by then.
+    spans.lower_values_are_before_the_end(span, bands[last + 1].start, bands[at].start)
   }
 }
 

@@ -31,6 +31,36 @@ internal proof fn lower_values_are_before_the_end<T: Ordered + Copy + Owned>(
   claim if lower <= value and span.ends_after(value) { span.ends_after(lower) }
 }
 
+// A span that has values, and ends no later than another, starts before that one ends.
+internal proof fn starts_before_a_later_end<T: Ordered + Copy + Owned>(
+  span: Span<T>,
+  other: Span<T>,
+) {
+  require not span.is_empty()
+  claim other.ends_after(span.start) or (other.end is some(end) and span.ends_after(end))
+
+  if other.end is some(end) {
+    // If the other has ended by the span's start, then the span goes on past that end.
+    lower_values_are_before_the_end(span, end, span.start)
+  }
+}
+
+// If `a` has ended by the start of `b`, then `b` ends after any start that `a` does.
+internal proof fn later_span_ends_later<T: Ordered + Copy + Owned>(
+  a: Span<T>,
+  b: Span<T>,
+  span: Span<T>,
+) {
+  require not a.ends_after(b.start), not b.is_empty(), a.ends_after(span.start)
+  claim b.ends_after(span.start)
+
+  // The span starts sooner than `b` does, or `a` would have ended by then too.
+  lower_values_are_before_the_end(a, b.start, span.start)
+
+  // And `b` ends after its own start.
+  lower_values_are_before_the_end(b, span.start, b.start)
+}
+
 internal proof fn adjoining_spans_are_apart<T: Ordered + Copy + Owned>(a: Span<T>, b: Span<T>) {
   claim if a.end is some(end) and end == b.start {
     not a.ends_after(b.start) and a.start <= b.start

@@ -62,4 +62,5 @@ release_with 'use_ordered<Text>("a", "b")'
 release_with 'use_ordered((1, 0.0), (2, 0.0))'
 release_with 'use_ordered<List<Text>>(["a"], ["m"])'
 release_with 'use_ordered<List<List<Int>>>([[1]], [[5]])'
+release_with 'use_ordered<(List<Text>, Text)>((["a"], "a"), (["m"], "a"))'
 release_with 'use_ordered(Topic { words: ["a"], page: 1 }, Topic { words: ["m"], page: 1 })'

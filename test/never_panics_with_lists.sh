@@ -1,5 +1,5 @@
 #!/bin/sh
-# A program that forbids panics proves the package's claims again for its edges. These two, with
+# A program that forbids panics proves the package's claims again for its edges. These, with
 # lists for edges, are the ones whose release is most easily lost.
 set -eu
 
@@ -22,18 +22,23 @@ END
 expect_released
 expect_output '[["a"]] to under [["m"]]; [["a"]] to under [["m"]]'
 
-# With lists of floats it's refused for `Counts.of`, but it can still ask about counts.
-cat > src/main.stet <<'END'
+# With lists of floats it's refused for `Counts.of`, but it can still ask about counts. This takes
+# the type of an edge, and a value of it.
+release_with() {
+  cat > src/main.stet <<END
 must not panic
 
 import local/bins { Counts, Span }
 
 fn main() {
-  counts = Counts<List<F64>>.new()
-  rows = counts.table_in([Span<List<F64>>.at_least([1.0])])
+  counts = Counts<$1>.new()
+  rows = counts.table_in([Span<$1>.at_least($2)])
   Console.print("{counts.median() is none}; {rows.size}")
 }
 END
+  expect_released
+  expect_output 'true; 1'
+}
 
-expect_released
-expect_output 'true; 1'
+release_with 'List<F64>' '[1.0]'
+release_with '[F64; 2]' '[1.0, 1.0]'
