@@ -82,6 +82,8 @@ fn Bin.units_in_each<T: Stepped>(self, bands: [Span<T>]) -> List<i128>? {
   var given = i128(0), shares = List<i128>()
   for done, band in bands[..bands.size - 1] {
     invariant shares.size == done and shares.sum() == given and 0 <= given <= all
+
+    // A bin with no width gets no further than the first edge that cuts it.
     invariant done == 0 or width_of(@span) is not none
 
     // A user's type may round its widths out of order. If that let the running share shrink, a row

@@ -80,9 +80,15 @@ fn tally_by_band<T: Ordered + Copy + Owned>(reaches: [Reach], bands: [Span<T>]) 
 
     // No tally can overflow, since each is part of the total.
     spec so_far = reaches[..done].sum(each => each.count)
+
+    // The items so far, with this bin's, are part of it.
     prove so_far + reach.count <= reaches.sum(each => each.count)
+
+    // A tally has only some of those so far.
     prove 0 <= tallies[reach.first].starting <= so_far
       and 0 <= tallies[reach.first].inside <= so_far
+
+    // That goes for the band where the bin ends, too.
     prove 0 <= tallies[reach.last].ending <= so_far
 
     tallies[reach.first].starting += reach.count

@@ -12,7 +12,6 @@ pub proof fn known_values_are_estimated<T: Stepped>(counts: Counts<T>, rank: Int
     (lower, upper) = ((counts.total - 1) / 2, counts.total / 2)
     middle_item_is_known(counts, lower, value)
     middle_item_is_known(counts, upper, value)
-    prove counts.estimate_value_at(lower) == value and counts.estimate_value_at(upper) == value
   }
 }
 
@@ -24,13 +23,11 @@ proof fn middle_item_is_known<T: Stepped>(counts: Counts<T>, rank: Int, value: T
 
   if counts.median() is some(median) and counts.value_at(rank) is some(span) {
     prove span.low() is not none
-    prove not median.is_open_above()
     prove not span.is_open_above() and not span.is_empty()
     values_in_answers(counts, rank, span.start)
     last_is_the_greatest_value(median, span.start)
     prove span.start == value
     if span.last() is some(last) {
-      last_is_the_greatest_value(span, last)
       values_in_answers(counts, rank, last)
       last_is_the_greatest_value(median, last)
     }
